@@ -1,0 +1,121 @@
+// Compares each core's two compasses, and averages the cores that pass.
+import time
+import ./angles { Azimuth, Separation, disagreement, normalize }
+import ./sun
+
+pub data Site {
+  place: sun.Place,
+  utc_offset: time.Offset,
+  declination: Azimuth,  // where magnetic north is expected to be
+  tolerance: Separation,
+}
+
+// What was recorded in the field. Any reading may be a gap that hasn't been filled yet.
+pub data Core {
+  name: Text,
+  date: time.Date?,
+  time: time.TimeOfDay?,
+  shadow_angle: Azimuth?,  // clockwise from the shadow to the core
+  magnetic: Azimuth?,
+}
+
+pub data Comparison { disagreement: Separation, implied_declination: Azimuth }
+pub type Verdict = accepted(Comparison) | rejected(Comparison) | incomplete
+
+// As much as can be worked out from a core's readings.
+pub data Finding {
+  core: Core,
+  sun: sun.Position?,
+  true_azimuth: Azimuth?,
+  corrected_magnetic: Azimuth?,  // the magnetic reading plus the site's declination
+  verdict: Verdict,
+}
+
+pub fn assess(site: Site, core: Core) -> Finding {
+  // A core is left unjudged only if it has a gap.
+  claim (result.verdict is :incomplete)
+    == (core.date is none
+      or core.time is none
+      or core.shadow_angle is none
+      or core.magnetic is none)
+
+  // The verdict is about the two azimuths that are reported with it.
+  claim if result.true_azimuth is some(by_sun) and result.corrected_magnetic is some(by_needle) {
+    apart = disagreement(by_sun, by_needle)
+    match result.verdict {
+      :accepted(comparison) => comparison.disagreement == apart and apart <= site.tolerance
+      :rejected(comparison) => comparison.disagreement == apart and apart > site.tolerance
+      :incomplete => false
+    }
+  }
+
+  // No wild value can get into the mean.
+  claim if result.verdict is :accepted(comparison) {
+    disagreement(comparison.implied_declination, site.declination) <= site.tolerance
+  }
+
+  position = sun_position(site, core)
+  true_azimuth: Azimuth? = if position is some(seen) and core.shadow_angle is some(angle) {
+    core_azimuth(seen.azimuth, angle)
+  } else {
+    none
+  }
+
+  corrected_magnetic = core.magnetic.map(magnetic => corrected(site, magnetic))
+  verdict: Verdict = if true_azimuth is some(by_sun) and core.magnetic is some(magnetic) {
+    judge(site, by_sun, magnetic)
+  } else {
+    :incomplete
+  }
+
+  Finding { core, sun: position, true_azimuth, corrected_magnetic, verdict }
+}
+
+fn sun_position(site: Site, core: Core) -> sun.Position? {
+  local = sun.LocalTime { date: try core.date, time: try core.time, utc_offset: site.utc_offset }
+  sun.position(site.place, local)
+}
+
+// The shadow points away from the sun.
+fn core_azimuth(sun_azimuth: Azimuth, shadow_angle: Azimuth) -> Azimuth {
+  normalize(sun_azimuth + 180 + shadow_angle)
+}
+
+fn corrected(site: Site, magnetic: Azimuth) -> Azimuth { normalize(magnetic + site.declination) }
+
+fn judge(site: Site, true_azimuth: Azimuth, magnetic: Azimuth) -> Verdict {
+  comparison = Comparison {
+    disagreement: disagreement(true_azimuth, corrected(site, magnetic)),
+    implied_declination: normalize(true_azimuth - magnetic),
+  }
+
+  if comparison.disagreement <= site.tolerance {
+    :accepted(comparison)
+  } else {
+    :rejected(comparison)
+  }
+}
+
+// Returns none if no core was accepted, or if their declinations cancel out.
+pub fn mean_declination(findings: [Finding]) -> Azimuth? {
+  angles.circular_mean(accepted_declinations(findings))
+}
+
+fn accepted_declinations(findings: [Finding]) -> List<Azimuth> {
+  claim result.size == findings.count(finding => finding.verdict is :accepted(_))
+
+  findings.filter_map(finding => match finding.verdict {
+    :accepted(comparison) => comparison.implied_declination
+    :rejected(_) | :incomplete => none
+  })
+}
+
+// Striking out a core that wasn't accepted never changes the mean.
+pub proof fn only_accepted_cores_count(findings: [Finding], struck: Size, others: [Finding]) {
+  require struck < findings.size, findings[struck].verdict is not :accepted(_)
+  require identical(others, findings[..struck] + findings[struck + 1..])
+
+  claim if mean_declination(findings) returns before and mean_declination(others) returns after {
+    before == after
+  }
+}
