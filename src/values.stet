@@ -1,0 +1,53 @@
+// Reads the values in a sheet. Each function returns none for text that's malformed or out of
+// range.
+import time
+import ./angles { Azimuth, Degrees, Separation }
+import ./sun
+
+// Exponents are refused, so that "12e1" is taken for a typo and not for 120.
+fn number(text: Str) -> F64? {
+  if not text.bytes.all(byte => byte is '0'..='9' | '.' | '+' | '-') { return none }
+  text.to_float()
+}
+
+fn angle_within(text: Str, low: F64, high: F64, rounding: Round) -> Degrees? {
+  degrees = try number(text)
+  if low <= degrees <= high { Degrees.from_float(degrees, rounding) } else { none }
+}
+
+pub fn latitude(text: Str) -> sun.Latitude? { sun.Latitude.of(try number(text)) }
+
+pub fn longitude(text: Str) -> sun.Longitude? { sun.Longitude.of(try number(text)) }
+
+// Many dials mark north as 360.
+pub fn dial_reading(text: Str) -> Azimuth? {
+  angles.normalize(try angle_within(text, 0.0, 360.0, :half_up))
+}
+
+pub fn declination(text: Str) -> Azimuth? {
+  angles.normalize(try angle_within(text, -180.0, 360.0, :half_up))
+}
+
+// Rounding down never admits a disagreement that's above what was written.
+pub fn tolerance(text: Str) -> Separation? {
+  Separation.of(try angle_within(text, 0.0, 180.0, :down))
+}
+
+// Reads H:MM or H:MM:SS, where the hour may have two digits.
+pub fn time_of_day(text: Str) -> time.TimeOfDay? {
+  time.TimeOfDay.parse(if text.find(':') == 1 { "0" + text } else { Text(text) })
+}
+
+// Reads whole hours, or hours and minutes, as in -7 or +05:30.
+pub fn utc_offset(text: Str) -> time.Offset? {
+  is_behind = text.starts_with("-")
+  unsigned = if is_behind { text.trim_prefix("-") } else { text.trim_prefix("+") }
+  size = try match unsigned.count(":") {
+    0 => time_of_day("{unsigned}:00")
+    1 => time_of_day(unsigned)
+    else => none
+  }
+
+  minutes = size.hour * 60 + size.minute
+  if is_behind { -minutes } else { minutes }
+}
