@@ -1,0 +1,158 @@
+// Reads an orientation sheet, which has a `name = value` line for each of the site's settings and a
+// line for each core.
+import time
+import unicode
+import ./cores { Core, Site }
+import ./sun
+import ./values
+
+pub data Sheet { site: Site, cores: List<Core> }
+
+// A mistake has no line if it's a setting that was left out.
+pub data Mistake { line: Int?, message: Text }
+
+// Has every mistake that was found, in order, so that one edit can mend them all.
+pub data Invalid { mistakes: List<Mistake> }
+
+table Setting | expected: Str {
+  latitude    | "degrees north, from -90 to 90"
+  longitude   | "degrees east, from -180 to 360"
+  utc_offset  | "hours ahead of universal time, such as -7 or +5:30"
+  declination | "degrees east, from -180 to 360"
+  tolerance   | "degrees from 0 to 180"
+}
+
+const gap = "?"
+const expected_dial_reading = "degrees from 0 to 360"
+
+// Some text in the sheet, and the number of its line.
+data Entry { line: Int, text: Text }
+
+type Parser {
+  settings: Map<Setting, Entry> = Map(),
+  cores: List<Core> = [],
+  line_by_core_name: Map<Text, Int> = Map(),
+  mistakes: List<Mistake> = [],
+}
+
+pub fn parse(text: Str) -> Sheet {
+  var parser = Parser {}
+  for index, line in text.trim_prefix("\u{feff}").lines() {
+    content = without_comment(line)
+    match content.cut('=') {
+      (name, some(value)) => parser.add_setting(index + 1, name.trim(), value.trim())
+      (_, none) => if not content.is_blank() { parser.add_core(index + 1, content) }
+    }
+  }
+
+  if parser.site() is some(site) and parser.mistakes.is_empty() {
+    return Sheet { site, cores: take parser.cores }
+  }
+
+  fail Invalid { mistakes: parser.mistakes.sorted_by(mistake => mistake.line else 0) }
+}
+
+// A comment begins with a word that begins with #, so a core can be named BR#4.
+fn without_comment(line: Str) -> Str {
+  for at, byte in line.bytes {
+    if byte == '#' and (at == 0 or line[at - 1].is_space()) { return line[..at] }
+  }
+
+  line
+}
+
+fn Parser.add_mistake(edit self, line: Int?, take message: Text) {
+  @mistakes.push(Mistake { line, message })
+}
+
+fn Parser.add_setting(edit self, line: Int, name: Str, text: Str) {
+  setting = Setting.from_name(name) else {
+    names = Setting.all.map(known => known.name).join(", ")
+    return @add_mistake(line, "\"{name}\" isn't one of the settings: {names}")
+  }
+
+  if @settings.get(setting) is some(earlier) {
+    return @add_mistake(line, "{name} is already set on line {earlier.line}")
+  }
+
+  @settings[setting] = Entry { line, text }
+}
+
+fn Parser.add_core(edit self, line: Int, content: Str) {
+  [name, date, clock, shadow, magnetic] = content.words().list() else {
+    columns = "a core's name, date, time, shadow angle and magnetic azimuth"
+    return @add_mistake(line, "expected {columns} (with {gap} for a gap), or setting = value")
+  }
+
+  // A core that's listed twice would count twice in the mean.
+  first_line = @line_by_core_name.get_or_insert(unicode.name_key(name), line)
+  if first_line != line {
+    @add_mistake(line, "core {name} is already on line {first_line}")
+  }
+
+  core = Core {
+    name,
+    date: @reading(line, date, "the date", "YYYY-MM-DD", text => time.Date.parse(text)),
+    time: @reading(line, clock, "the time", "HH:MM or HH:MM:SS", values.time_of_day),
+    shadow_angle: @reading(
+      line,
+      shadow,
+      "the shadow angle",
+      expected_dial_reading,
+      values.dial_reading,
+    ),
+    magnetic: @reading(
+      line,
+      magnetic,
+      "the magnetic azimuth",
+      expected_dial_reading,
+      values.dial_reading,
+    ),
+  }
+
+  @cores.push(core)
+}
+
+// Returns none for a gap, or after adding a mistake.
+fn Parser.reading<T: Plain>(
+  edit self,
+  line: Int,
+  text: Str,
+  label: Str,
+  expected: Str,
+  convert: fn(Str) -> T?,
+) -> T? {
+  if text == gap { return none }
+  value = convert(text)
+  if value is none {
+    @add_mistake(line, "{label} is \"{text}\", but should be {expected}")
+  }
+
+  value
+}
+
+// Returns none only after adding a mistake. No core can be judged without every setting.
+fn Parser.setting<T: Plain>(edit self, setting: Setting, convert: fn(Str) -> T?) -> T? {
+  entry = @settings.get(setting)
+  if entry is some(Entry { line, text }) and not text.is_empty() and text != gap {
+    return @reading(line, text, setting.name, setting.expected, convert)
+  }
+
+  @add_mistake(entry?.line, "{setting.name} is missing, and should be {setting.expected}")
+  none
+}
+
+fn Parser.site(edit self) -> Site? {
+  // Every setting is read before giving up, so that each can add its mistake.
+  latitude = @setting(:latitude, values.latitude)
+  longitude = @setting(:longitude, values.longitude)
+  utc_offset = @setting(:utc_offset, values.utc_offset)
+  declination = @setting(:declination, values.declination)
+  tolerance = @setting(:tolerance, values.tolerance)
+  Site {
+    place: sun.Place { latitude: try latitude, longitude: try longitude },
+    utc_offset: try utc_offset,
+    declination: try declination,
+    tolerance: try tolerance,
+  }
+}
