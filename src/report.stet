@@ -1,0 +1,76 @@
+// The table of cores and the summary below it.
+import unicode
+import ./angles { Azimuth, Degrees }
+import ./cores { Core, Finding, Site }
+import ./sun
+
+const headings: List<Text> = ["core", "sun", "true", "mag+dec", "disagreement", "result"]
+const alignments: List<unicode.Align> = [:left, :right, :right, :right, :right]
+
+// Refraction shows the sun's edge until its center is almost a degree below the horizon.
+const lowest_visible_elevation = -1.0
+
+// Any higher, and a watch that's a minute off can move the azimuth by 3 degrees or more.
+const highest_reliable_elevation = 85.0
+
+pub fn render(site: Site, findings: [Finding]) -> Text {
+  rows = [headings] + findings.map(row)
+  accepted = findings.count(finding => finding.verdict is :accepted(_))
+  rejected = findings.count(finding => finding.verdict is :rejected(_))
+  incomplete = findings.count(finding => finding.verdict is :incomplete)
+  mean = match cores.mean_declination(findings) {
+    some(declination) => declination_text(declination)
+    none if accepted == 0 => "none, since no core was accepted"
+    none => "none, since the accepted cores cancel out"
+  }
+
+  """
+    {unicode.format_table(rows, alignments)}
+    Cores: {accepted} accepted, {rejected} rejected, {incomplete} incomplete (tolerance {site.tolerance})
+    Declination on the sheet: {declination_text(site.declination)}
+    Mean local declination: {mean}
+
+    """
+}
+
+fn row(finding: Finding) -> List<Text> {
+  (disagreement, verdict): (Text, Text) = match finding.verdict {
+    :accepted(comparison) => ("{comparison.disagreement}", "accepted")
+    :rejected(comparison) => ("{comparison.disagreement}", "REJECTED")
+    :incomplete => ("-", "incomplete: no {gaps(finding.core).join(", ")}")
+  }
+
+  warning = if finding.sun is some(position) { sun_warning(position) } else { none }
+  [
+    finding.core.name,
+    azimuth_cell(finding.sun?.azimuth),
+    azimuth_cell(finding.true_azimuth),
+    azimuth_cell(finding.corrected_magnetic),
+    disagreement,
+    if warning is some(text) { "{verdict} (warning: {text})" } else { verdict },
+  ]
+}
+
+fn azimuth_cell(azimuth: Azimuth?) -> Text {
+  if azimuth is some(known) { "{known}" } else { "-" }
+}
+
+fn gaps(core: Core) -> List<Text> {
+  var names = List<Text>()
+  if core.date is none { names.push("date") }
+  if core.time is none { names.push("time") }
+  if core.shadow_angle is none { names.push("shadow angle") }
+  if core.magnetic is none { names.push("magnetic azimuth") }
+  names
+}
+
+fn sun_warning(position: sun.Position) -> Str? {
+  if position.elevation < lowest_visible_elevation { return "the sun was below the horizon" }
+  if position.elevation > highest_reliable_elevation { return "the sun was almost overhead" }
+  none
+}
+
+fn declination_text(declination: Azimuth) -> Text {
+  if declination <= 180 { return "{declination} ({declination} E)" }
+  "{declination} ({Degrees(360) - declination} W)"
+}
