@@ -9,5 +9,5 @@ tolerance = 3
 RA04-1  2026-07-14  9:42   123.5   31
 RA04-2  2026-07-14  10:05  80      353
 RA04-3  2026-07-14  10:31  201     97     # near a lightning strike?
-RA04-4  2026-07-14  ?      95.5    17
+RA04-4  2026-07-14  ?      95.5    20.5
 RA04-5  2026-07-14  11:20  66      358.5

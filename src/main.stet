@@ -2,11 +2,16 @@ import cli
 import io
 import system
 import ./cores
+import ./editing
 import ./report
 import ./sheet
 
-// Checks each core's sun-compass azimuth against its magnetic one.
-data Options { sheet: cli.File }
+// Opens a site's orientation sheet in your editor, and then checks each core's sun-compass azimuth
+// against its magnetic one.
+data Options {
+  sheet: cli.File,
+  no_edit: Bool,  // check the sheet as it is
+}
 
 Options is cli.Cli { sheet as "SHEET" }
 
@@ -19,7 +24,11 @@ table Outcome  | exit_code: u8 {
 fn main() -> u8 {
   options = cli.read<Options>("orient") catch e { return cli.report(e) }
   outcome = run(options) catch e {
-    complain("orient: {e}")
+    match e {
+      editing.NotSaved(failure) => complain("orient: {failure.message}")
+      io.Error(failure) => complain("orient: {failure}")
+    }
+
     return Outcome.no_report.exit_code
   }
 
@@ -28,7 +37,8 @@ fn main() -> u8 {
 
 fn run(options: Options) -> Outcome {
   path = options.sheet.path()
-  check(path, io.read_text(path))
+  text = if options.no_edit { io.read_text(path) } else { editing.edit_sheet(path) }
+  check(path, text)
 }
 
 fn check(path: Path, text: Str) -> Outcome {

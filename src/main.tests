@@ -1,5 +1,7 @@
 // These tests run the real main on a simulated machine.
-import server/scenarios { CommandResult, run_command, write_file }
+import io
+import tasks
+import server/scenarios { CommandResult, read_file, run_command, write_file }
 
 const settings = "latitude = 35\nlongitude = 33\nutc_offset = 3\ndeclination = 4\ntolerance = 3\n"
 const good_core = "a 1994-05-23 16:09 68 150\n"
@@ -19,7 +21,7 @@ fn with_tool(scene: fn()) { scenarios.run(main, autostart: false, scene) }
 
 fn check_sheet(contents: [u8]) -> CommandResult {
   write_file("site", contents)
-  run_command("site")
+  run_command("--no-edit site")
 }
 
 test "it exits with 0 only if there are cores and all are accepted" with scenarios {
@@ -52,7 +54,7 @@ test "a sheet with mistakes gets no report" with scenarios {
 
 test "a sheet that can't be read" with scenarios {
   with_tool(() => {
-    expect run_command("site")
+    expect run_command("--no-edit site")
       == CommandResult { exit_code: 2, stderr: "orient: \"site\": no such file or folder\n" }
     expect check_sheet([0xb0]).exit_code == 2
   })
@@ -99,5 +101,91 @@ test "the rows and the mean match a plain model" (
       error = (printed - east.atan2(north).to_degrees()).abs()
       expect 0.0 <= printed < 360.0 and min(error, (360.0 - error).abs()) < 0.005001
     }
+  })
+}
+
+// Takes a minute to add what was typed to the end of the file. Like vim, it exits with 1 after
+// ":cq".
+fn fake_editor(_program: Str) -> u8 {
+  file = Env.get("APP_FILE") else panic("user.any_editor names the file in this variable")
+  {
+    typed = io.read("/tmp/typed")
+    _ = tasks.sleep(1m)
+    io.save("{file}", concat([io.read("{file}"), typed.strip_suffix(":cq") else typed]))
+    if typed.ends_with(":cq") { 1 } else { 0 }
+  } catch e {
+    panic("the fake editor failed: {e}")
+  }
+}
+
+fn with_editor(scene: fn()) {
+  scenarios.run(
+    main,
+    autostart: false,
+    settings: ["EDITOR=fake"],
+    files: [("site", settings)],
+    other_programs: fake_editor,
+    scene,
+  )
+}
+
+fn edit_by_typing(typed: Str) -> CommandResult {
+  write_file("/tmp/typed", typed)
+  run_command("site")
+}
+
+test "an edit is saved and then checked" with scenarios {
+  with_editor(() => {
+    expect edit_by_typing(good_core) == CommandResult { stdout: good_report }
+    expect read_file("site") == good_sheet
+  })
+}
+
+test "a sheet that's left as it was is still checked" with scenarios {
+  with_editor(() => {
+    write_file("site", good_sheet)
+    expect edit_by_typing("") == CommandResult { stdout: good_report }
+  })
+}
+
+test "an edit is saved even if it has mistakes, and such a sheet can be opened again"
+    with scenarios {
+  with_editor(() => {
+    expect edit_by_typing("a 1994-05-23").exit_code == 2
+    expect read_file("site") == settings + "a 1994-05-23"
+    expect edit_by_typing(" 16:09 68 150\n") == CommandResult { stdout: good_report }
+  })
+}
+
+test "an editor that fails leaves the sheet alone, and its draft is kept" with scenarios {
+  with_editor(() => {
+    message = "orient: the editor exited with 1, so the sheet wasn't changed"
+    expect edit_by_typing(":cq") == CommandResult { exit_code: 2, stderr: message + "\n" }
+
+    result = edit_by_typing(good_core + ":cq")
+    expect result.exit_code == 2 and result.stderr.starts_with(message)
+    expect kept_edit(result.stderr) == good_sheet
+    expect read_file("site") == settings
+  })
+}
+
+// Returns what's in the file that a message names.
+fn kept_edit(stderr: Str) -> Text? {
+  read_file((try stderr.cut_text("Your edit is in ").1).trim())
+}
+
+test "a sheet that isn't UTF-8 isn't opened, since saving would garble it" with scenarios {
+  with_editor(() => {
+    write_file("site", [0xb0])
+    expect edit_by_typing(good_core).exit_code == 2
+    expect scenarios.read_file_bytes("site") == [0xb0]
+  })
+}
+
+test "with no editor, it says what to do" with scenarios {
+  with_tool(() => {
+    write_file("site", good_sheet)
+    stderr = "orient: set VISUAL or EDITOR to your editor, or use --no-edit\n"
+    expect run_command("site") == CommandResult { exit_code: 2, stderr }
   })
 }

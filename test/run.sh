@@ -19,8 +19,20 @@ expect_text() {
 }
 
 cp "$(dirname "$0")/../examples/rainier.txt" site.txt
-expect_exit 1 "$PROGRAM" site.txt
+expect_exit 1 "$PROGRAM" --no-edit site.txt
 expect_text out 'Cores: 3 accepted, 1 rejected, 1 incomplete'
+
+# The editor fills the gap and comments out the rejected core.
+cat > editor <<'END'
+sed -e '/^RA04-4/s/?/10:55/' -e 's/^RA04-3/# &/' "$1" > edited && cat edited > "$1"
+END
+expect_exit 0 env VISUAL='sh editor' "$PROGRAM" site.txt
+expect_text out 'Cores: 4 accepted, 0 rejected, 0 incomplete'
+cmp edited site.txt
+
+expect_exit 2 env VISUAL=./no-such-editor "$PROGRAM" site.txt
+expect_text err "the sheet wasn't changed"
+cmp edited site.txt
 
 expect_exit 0 "$PROGRAM" --help
 expect_text out usage
