@@ -1,5 +1,6 @@
 // Lets the geologist edit a sheet. The editor works on a copy, which replaces the sheet in one
 // step.
+import codec
 import exec
 import file_changes
 import io
@@ -14,8 +15,32 @@ pub fn edit_sheet(path: Path) -> Text {
   bytes = before.bytes else fail io.error(path, :missing)
   original = bytes.utf8() else fail io.error(path, :not_utf8)
   edited = run_editor(original)
-  if edited != original { before.replace_if_unchanged(path, edited) }
+  if edited != original { save(path, before, edited) }
   edited
+}
+
+// The editor's copy is gone by now, so `edited` may be all that's left of an evening's typing.
+fn save(path: Path, before: file_changes.Snapshot, edited: Str) {
+  before.replace_if_unchanged(path, edited) catch e {
+    why: Text = if e.reason is :changed {
+      "{path} was changed by something else while you were editing it"
+    } else {
+      "couldn't save {e}"
+    }
+
+    fail NotSaved { message: "{why}. {rescue(edited)}" }
+  }
+}
+
+// Puts the edit somewhere else, and returns a sentence that says where.
+fn rescue(edited: Str) -> Text {
+  file: Path = "{io.temp_folder()}/orient-{codec.hex(Random.bytes(6))}.txt"
+  io.save_private(file, edited) catch e {
+    io.print_error(edited)
+    return "Your edit is printed above, since it couldn't be put in {e}"
+  }
+
+  "Your edit is in {file}"
 }
 
 fn run_editor(text: Str) -> Text {

@@ -1,7 +1,8 @@
 // These tests run the real main on a simulated machine.
 import io
+import sim
 import tasks
-import server/scenarios { CommandResult, read_file, run_command, write_file }
+import server/scenarios { CommandResult, read_file, run_command, start_command, write_file }
 
 const settings = "latitude = 35\nlongitude = 33\nutc_offset = 3\ndeclination = 4\ntolerance = 3\n"
 const good_core = "a 1994-05-23 16:09 68 150\n"
@@ -104,14 +105,14 @@ test "the rows and the mean match a plain model" (
   })
 }
 
-// Takes a minute to add what was typed to the end of the file. Like vim, it exits with 1 after
-// ":cq".
+// Adds what was typed to the end of the file, and quits a minute later. Like vim, it exits with 1
+// after ":cq".
 fn fake_editor(_program: Str) -> u8 {
   file = Env.get("APP_FILE") else panic("user.any_editor names the file in this variable")
   {
     typed = io.read("/tmp/typed")
-    _ = tasks.sleep(1m)
     io.save("{file}", concat([io.read("{file}"), typed.strip_suffix(":cq") else typed]))
+    _ = tasks.sleep(1m)
     if typed.ends_with(":cq") { 1 } else { 0 }
   } catch e {
     panic("the fake editor failed: {e}")
@@ -187,5 +188,51 @@ test "with no editor, it says what to do" with scenarios {
     write_file("site", good_sheet)
     stderr = "orient: set VISUAL or EDITOR to your editor, or use --no-edit\n"
     expect run_command("site") == CommandResult { exit_code: 2, stderr }
+  })
+}
+
+test "when two people edit at once, one is saved and the other's edit is kept aside"
+    with scenarios {
+  with_editor(() => {
+    write_file("/tmp/typed", good_core)
+    first = start_command("site")
+    scenarios.wait(10s)
+    second = edit_by_typing("b ? ? ? ?\n")
+
+    expect first.wait_for_exit(1m) == 0
+    expect read_file("site") == good_sheet
+    expect second.exit_code == 2 and second.stdout == ""
+    expect second.stderr.starts_with("orient: site was changed by something else")
+    expect kept_edit(second.stderr) == settings + "b ? ? ? ?\n"
+  })
+}
+
+test "an edit that can't be saved anywhere is printed" with scenarios {
+  with_editor(() => {
+    write_file("/tmp/typed", good_core)
+    process = start_command("site")
+    scenarios.wait(10s)
+    scenarios.set_disk_fault(:full, checks_next_run: false)
+
+    expect process.wait_for_exit(1m) == 2
+    expect process.stderr().starts_with(good_sheet)
+    expect process.stderr().contains("Your edit is printed above")
+    expect read_file("site") == settings
+  })
+}
+
+test "a power cut at any moment leaves the old sheet or the new one" with scenarios {
+  with_editor(() => {
+    operation = each(1..=60)
+    (result, cut) = sim.pause_at_file_operation(
+      operation,
+      5m,
+      () => edit_by_typing(good_core),
+      _ => scenarios.power_loss(),
+    )
+    if operation == 60 { expect cut is none }  // So no operation was left out.
+
+    saved = read_file("site")
+    expect saved == good_sheet or (saved == settings and result.exit_code != 0)
   })
 }
