@@ -6,16 +6,24 @@ import file_changes
 import io
 import user
 
+// What a sheet that doesn't exist yet starts as.
+const template: [u8] = embed "template.txt"
+
 // The edit didn't reach the sheet, for this reason.
 pub data NotSaved { message: Text }
 
 // Returns the sheet's new text. It's saved whatever mistakes it has, so that no work is lost.
 pub fn edit_sheet(path: Path) -> Text {
   before = file_changes.snapshot(path)
-  bytes = before.bytes else fail io.error(path, :missing)
+  bytes: [u8] = if before.bytes is some(existing) { existing } else { template }
   original = bytes.utf8() else fail io.error(path, :not_utf8)
   edited = run_editor(original)
-  if edited != original { save(path, before, edited) }
+  if edited != original {
+    save(path, before, edited)
+  } else if before.bytes is none {
+    fail NotSaved { message: "nothing was filled in, so {path} wasn't created" }
+  }
+
   edited
 }
 

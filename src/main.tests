@@ -236,3 +236,19 @@ test "a power cut at any moment leaves the old sheet or the new one" with scenar
     expect saved == good_sheet or (saved == settings and result.exit_code != 0)
   })
 }
+
+test "a new sheet starts from the template, and is only created if it's changed" with scenarios {
+  with_editor(() => {
+    scenarios.remove_file("site")
+    stderr = "orient: nothing was filled in, so site wasn't created\n"
+    expect edit_by_typing("") == CommandResult { exit_code: 2, stderr }
+    expect read_file("site") is none
+
+    // Its only mistakes are the four settings that are left to fill in.
+    mistakes =
+      edit_by_typing(good_core).stderr.lines().map(line => Text(line.cut_text(" is missing").0))
+    expect mistakes
+      == ["site:3: latitude", "site:4: longitude", "site:5: utc_offset", "site:6: declination"]
+    expect read_file("site") is some(saved) and saved.ends_with(good_core)
+  })
+}
