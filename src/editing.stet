@@ -14,13 +14,18 @@ pub data NotSaved { message: Text }
 
 // Returns the sheet's new text. It's saved whatever mistakes it has, so that no work is lost.
 pub fn edit_sheet(path: Path) -> Text {
-  before = file_changes.snapshot(path)
-  bytes: [u8] = if before.bytes is some(existing) { existing } else { template }
+  // The sheet is only ever replaced by what the editor saved.
+  claim before file_changes.Snapshot.replace_if_unchanged(_, _, contents) {
+    last user.any_editor returned outcome and outcome is :saved(text) and text.bytes == contents
+  }
+
+  opened = file_changes.snapshot(path)
+  bytes: [u8] = if opened.bytes is some(existing) { existing } else { template }
   original = bytes.utf8() else fail io.error(path, :not_utf8)
   edited = run_editor(original)
   if edited != original {
-    save(path, before, edited)
-  } else if before.bytes is none {
+    save(path, opened, edited)
+  } else if opened.bytes is none {
     fail NotSaved { message: "nothing was filled in, so {path} wasn't created" }
   }
 
@@ -28,8 +33,14 @@ pub fn edit_sheet(path: Path) -> Text {
 }
 
 // The editor's copy is gone by now, so `edited` may be all that's left of an evening's typing.
-fn save(path: Path, before: file_changes.Snapshot, edited: Str) {
-  before.replace_if_unchanged(path, edited) catch e {
+fn save(path: Path, opened: file_changes.Snapshot, edited: Str) {
+  claim if fails {
+    rescue(edited) called
+  } else {
+    file_changes.Snapshot.replace_if_unchanged(_, _, edited.bytes) returned _
+  }
+
+  opened.replace_if_unchanged(path, edited) catch e {
     why: Text = if e.reason is :changed {
       "{path} was changed by something else while you were editing it"
     } else {
