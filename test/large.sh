@@ -1,0 +1,20 @@
+#!/bin/sh
+# Takes a sheet of 200,000 cores through the editor. The mean has to stay exact over so many.
+set -e
+
+printf 'latitude = 35\nlongitude = 33\nutc_offset = 3\ndeclination = 4\n' > site.txt
+awk 'BEGIN { for (i = 0; i < 200000; i++) print "c" i, "1994-05-23 16:09 68", 140 + i % 20 }' >> site.txt
+echo 'echo "tolerance = 3" >> "$1"' > editor
+
+code=0
+VISUAL='sh editor' "$PROGRAM" site.txt > out || code=$?
+test "$code" = 1
+
+# Every core points to 154.14, so magnetic readings from 148 to 153 pass, and they average 150.5.
+cat > expected <<'END'
+Cores: 60000 accepted, 140000 rejected, 0 incomplete (tolerance 3.00)
+Declination on the sheet: 4.00 (4.00 E)
+Mean local declination: 3.64 (3.64 E)
+END
+tail -n 3 out | diff expected -
+test "$(tail -n 1 site.txt)" = 'tolerance = 3'
