@@ -19,3 +19,23 @@
 6. What I save in the editor isn't lost, even if it has mistakes, and doesn't overwrite a change
    that someone else made meanwhile.
 7. A line that can't be understood is pointed out to me, and never skipped or guessed at.
+
+## Other rules
+- Azimuths are worked in hundredths of a degree, so the verdict follows from the printed numbers.
+  Finer readings are rounded to the nearest hundredth, and a finer tolerance is rounded down.
+- A dial reading is from 0 to 360, where 360 is north. Anything else is a mistake, and isn't wrapped.
+- A west longitude or declination can be written as -10 or as 350.
+- A time may have seconds. An offset is whole hours, or hours and minutes, and is less than a day.
+- All five settings are required, and they may come anywhere in the sheet. They cover every core.
+- Setting something twice is a mistake. So is naming a core twice, even in another case.
+- A core's name is one word, with no `=`. A comment starts at a word that begins with `#`.
+- A sheet with any mistake gets no report. A core with a gap isn't a mistake: it's neither accepted
+  nor rejected, and its row shows whatever could be worked out.
+- The mean is a circular mean, so 359 and 1 average to 0. There's none if no core is accepted, or if
+  the accepted ones cancel out, which takes a tolerance of 90 or more.
+- A row has a warning if the sun was more than 1 degree below the horizon, or more than 85 above it.
+- The editor works on a copy, and the sheet is replaced when the editor exits with 0. A sheet that
+  wasn't changed isn't rewritten, and a template that wasn't changed creates nothing.
+- If the editor fails after saving, or the sheet can't be saved, the edit is left in the temporary
+  folder, and the message names the file. If that can't be written, it's printed on standard error.
+- A sheet has to be UTF-8. One that isn't is refused before the editor opens.
