@@ -47,6 +47,8 @@ pub fn assess(site: Site, core: Core) -> Finding {
       :rejected(comparison) => comparison.disagreement == apart and apart > site.tolerance
       :incomplete => false
     }
+  } else {
+    result.verdict is :incomplete
   }
 
   // No wild value can get into the mean.

@@ -19,6 +19,13 @@ pub fn edit_sheet(path: Path) -> Text {
     last user.any_editor returned outcome and outcome is :saved(text) and text.bytes == contents
   }
 
+  claim never uses files except [
+    files.read,
+    file_changes.Snapshot.replace_if_unchanged,
+    user.any_editor,
+    rescue,
+  ]
+
   opened = file_changes.snapshot(path)
   bytes: [u8] = if opened.bytes is some(existing) { existing } else { template }
   original = bytes.utf8() else fail io.error(path, :not_utf8)
