@@ -32,6 +32,14 @@ pub data Finding {
 }
 
 pub fn assess(site: Site, core: Core) -> Finding {
+  // The sun is the one over this site, at this core's date and time in the site's zone.
+  claim if core.date is some(date) and core.time is some(clock) {
+    watch = sun.LocalTime { date, time: clock, utc_offset: site.utc_offset }
+    result.sun is some(seen) and identical(seen, sun.position(site.place, watch))
+  } else {
+    result.sun is none
+  }
+
   // A core is left unjudged only if it has a gap.
   claim (result.verdict is :incomplete)
     == (core.date is none
@@ -71,6 +79,21 @@ pub fn assess(site: Site, core: Core) -> Finding {
   }
 
   Finding { core, sun: position, true_azimuth, corrected_magnetic, verdict }
+}
+
+// Writing a core's time in another zone, with that zone's offset, changes nothing that's worked
+// out.
+pub proof fn zone_changes_no_finding(site: Site, core: Core, other: sun.LocalTime) {
+  require core.date is some(date)
+    and core.time is some(clock)
+    and date.at(clock).micros() - other.date.at(other.time).micros()
+      == (site.utc_offset - other.utc_offset) * 60_000_000
+
+  spec other_site = Site { ..site, utc_offset: other.utc_offset }
+  spec other_core = Core { ..core, date: other.date, time: other.time }
+  claim if assess(site, core) returns before and assess(other_site, other_core) returns after {
+    identical(after, Finding { ..before, core: other_core })
+  }
 }
 
 fn sun_position(site: Site, core: Core) -> sun.Position? {

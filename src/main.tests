@@ -2,6 +2,7 @@
 import io
 import sim
 import tasks
+import time
 import server/scenarios { CommandResult, read_file, run_command, start_command, write_file }
 
 const settings = "latitude = 35\nlongitude = 33\nutc_offset = 3\ndeclination = 4\ntolerance = 3\n"
@@ -40,6 +41,19 @@ test "a watch in another zone, on another date, gives the same report" with scen
     expect check_sheet(in_auckland) == CommandResult { stdout: good_report }
   })
 }
+
+// The core was drilled at 13:09 UT on May 23, and any zone's watch shows May 22, 23 or 24.
+test "a watch in any zone gives the same report" (offset: time.Offset) with scenarios {
+  minutes = 23 * 1440 + 13 * 60 + 9 + offset
+  sign = if offset < 0 { "-" } else { "+" }
+  text = settings.replace("utc_offset = 3", "utc_offset = {sign}{clock_text(offset.abs())}")
+    + "a 1994-05-{minutes / 1440} {clock_text(minutes % 1440)} 68 150"
+  with_tool(() => {
+    expect check_sheet(text) == CommandResult { stdout: good_report }
+  })
+}
+
+fn clock_text(minutes: Int) -> Text { "{minutes / 60}:{(minutes % 60).zero_pad(2)}" }
 
 test "a sheet with mistakes gets no report" with scenarios {
   with_tool(() => {
