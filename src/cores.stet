@@ -31,13 +31,41 @@ pub data Finding {
   verdict: Verdict,
 }
 
+// Whether two angles, in hundredths of a degree, differ only by whole turns.
+spec fn same_direction(a: Int, b: Int) -> Bool { (a - b) % 36_000 == 0 }
+
 pub fn assess(site: Site, core: Core) -> Finding {
+  claim result.core == core
+
   // The sun is the one over this site, at this core's date and time in the site's zone.
   claim if core.date is some(date) and core.time is some(clock) {
     watch = sun.LocalTime { date, time: clock, utc_offset: site.utc_offset }
     result.sun is some(seen) and identical(seen, sun.position(site.place, watch))
   } else {
     result.sun is none
+  }
+
+  // The true azimuth is the sun's, plus half a turn to its shadow, plus the shadow angle.
+  claim if result.sun is some(seen) and core.shadow_angle is some(angle) {
+    result.true_azimuth is some(by_sun)
+      and same_direction(by_sun.units, seen.azimuth.units + 18_000 + angle.units)
+  } else {
+    result.true_azimuth is none
+  }
+
+  // It's compared with the magnetic reading plus the site's declination.
+  claim if core.magnetic is some(magnetic) {
+    result.corrected_magnetic is some(by_needle)
+      and same_direction(by_needle.units, magnetic.units + site.declination.units)
+  } else {
+    result.corrected_magnetic is none
+  }
+
+  // The implied declination is the one that would make the two compasses agree exactly.
+  claim if result.verdict is :accepted(comparison) | :rejected(comparison) {
+    result.true_azimuth is some(by_sun)
+      and core.magnetic is some(magnetic)
+      and same_direction(by_sun.units, magnetic.units + comparison.implied_declination.units)
   }
 
   // A core is left unjudged only if it has a gap.
@@ -93,6 +121,21 @@ pub proof fn zone_changes_no_finding(site: Site, core: Core, other: sun.LocalTim
   spec other_core = Core { ..core, date: other.date, time: other.time }
   claim if assess(site, core) returns before and assess(other_site, other_core) returns after {
     identical(after, Finding { ..before, core: other_core })
+  }
+}
+
+// A wrong declination on the sheet can get a core rejected, but can't bias what the core implies.
+pub proof fn declination_biases_no_core(site: Site, core: Core, declination: Azimuth) {
+  spec other_site = Site { ..site, declination }
+  claim if assess(site, core) returns before and assess(other_site, core) returns after {
+    implied_by(before) == implied_by(after)
+  }
+}
+
+spec fn implied_by(finding: Finding) -> Azimuth? {
+  match finding.verdict {
+    :accepted(comparison) | :rejected(comparison) => comparison.implied_declination
+    :incomplete => none
   }
 }
 
