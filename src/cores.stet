@@ -166,6 +166,11 @@ fn judge(site: Site, true_azimuth: Azimuth, magnetic: Azimuth) -> Verdict {
 
 // Returns none if no core was accepted, or if their declinations cancel out.
 pub fn mean_declination(findings: [Finding]) -> Azimuth? {
+  // What's averaged is each accepted core's implied declination, once, and nothing else.
+  spec accepted = findings.filter(finding => finding.verdict is :accepted(_))
+  claim result == angles.circular_mean(accepted.filter_map(finding => implied_by(finding)))
+  claim if accepted.is_empty() { result is none }
+
   angles.circular_mean(accepted_declinations(findings))
 }
 
