@@ -75,6 +75,14 @@ test "a sheet that can't be read" with scenarios {
   })
 }
 
+test "a wrong command line isn't taken for a verdict on the sheet" with scenarios {
+  with_tool(() => {
+    write_file("site", good_sheet)
+    result = run_command(each("", "--no-edit", "--noedit site", "--no-edit site site"))
+    expect result.exit_code == 2 and result.stdout == ""
+  })
+}
+
 // The model works in hundredths of a degree, on cores whose shadows are all at 86.14.
 type Hundredths = Int where 0 <= it < 36_000
 data Dials { shadow: Hundredths, magnetic: Hundredths }

@@ -30,6 +30,12 @@ expect_exit 0 env VISUAL='sh editor' "$PROGRAM" site.txt
 expect_text out 'Cores: 4 accepted, 0 rejected, 0 incomplete'
 cmp edited site.txt
 
+# A report that's lost isn't a success, even though every core is accepted.
+if [ -w /dev/full ]; then
+  expect_exit 2 sh -c '"$PROGRAM" --no-edit site.txt > /dev/full'
+  expect_text err 'standard output'
+fi
+
 expect_exit 2 env VISUAL=./no-such-editor "$PROGRAM" site.txt
 expect_text err "the sheet wasn't changed"
 cmp edited site.txt
