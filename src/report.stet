@@ -14,6 +14,13 @@ const lowest_visible_elevation = -1.0
 const highest_reliable_elevation = 85.0
 
 pub fn render(site: Site, findings: [Finding]) -> Text {
+  // The table has every finding's row, in order, and the last line has their mean.
+  claim result.starts_with(unicode.format_table([headings] + findings.map(row), alignments))
+  claim match cores.mean_declination(findings) {
+    some(mean) => result.ends_with("Mean local declination: {declination_text(mean)}\n")
+    none => result.ends_with("no core was accepted\n") or result.ends_with("cancel out\n")
+  }
+
   rows = [headings] + findings.map(row)
   accepted = findings.count(finding => finding.verdict is :accepted(_))
   rejected = findings.count(finding => finding.verdict is :rejected(_))
@@ -33,7 +40,25 @@ pub fn render(site: Site, findings: [Finding]) -> Text {
     """
 }
 
+spec fn shows(cell: Str, azimuth: Azimuth?) -> Bool {
+  if azimuth is some(known) { cell == "{known}" } else { cell == "-" }
+}
+
 fn row(finding: Finding) -> List<Text> {
+  // Each value is under its own heading, and is printed as it was compared.
+  claim result is [name, by_sun, by_shadow, by_needle, apart, words]
+    and name == finding.core.name
+    and shows(by_sun, finding.sun?.azimuth)
+    and shows(by_shadow, finding.true_azimuth)
+    and shows(by_needle, finding.corrected_magnetic)
+    and match finding.verdict {
+      :accepted(comparison) =>
+        apart == "{comparison.disagreement}" and words.starts_with("accepted")
+      :rejected(comparison) =>
+        apart == "{comparison.disagreement}" and words.starts_with("REJECTED")
+      :incomplete => apart == "-" and words.starts_with("incomplete")
+    }
+
   (disagreement, verdict): (Text, Text) = match finding.verdict {
     :accepted(comparison) => ("{comparison.disagreement}", "accepted")
     :rejected(comparison) => ("{comparison.disagreement}", "REJECTED")
@@ -71,6 +96,8 @@ fn sun_warning(position: sun.Position) -> Str? {
 }
 
 fn declination_text(declination: Azimuth) -> Text {
+  claim result.starts_with("{declination} ")
+
   if declination <= 180 { return "{declination} ({declination} E)" }
   "{declination} ({Degrees(360) - declination} W)"
 }
