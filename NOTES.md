@@ -29,6 +29,8 @@
 - All five settings are required, and they may come anywhere in the sheet. They cover every core.
 - Setting something twice is a mistake. So is naming a core twice, even in another case.
 - A core's name is one word, with no `=`. A comment starts at a word that begins with `#`.
+- A line ends with LF or CR LF. Any other line break inside a comment, such as a lone CR, is a
+  mistake, since an editor may show the rest of the comment as a line of its own.
 - A sheet with any mistake gets no report. A core with a gap isn't a mistake: it's neither accepted
   nor rejected, and its row shows whatever could be worked out.
 - The mean is a circular mean, so 359 and 1 average to 0. There's none if no core is accepted, or if

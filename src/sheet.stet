@@ -37,13 +37,7 @@ type Parser {
 
 pub fn parse(text: Str) -> Sheet {
   var parser = Parser {}
-  for index, line in text.trim_prefix("\u{feff}").lines() {
-    content = without_comment(line)
-    match content.cut('=') {
-      (name, some(value)) => parser.add_setting(index + 1, name.trim(), value.trim())
-      (_, none) => if not content.is_blank() { parser.add_core(index + 1, content) }
-    }
-  }
+  for index, line in text.trim_prefix("\u{feff}").lines() { parser.add_line(index + 1, line) }
 
   if parser.site() is some(site) and parser.mistakes.is_empty() {
     return Sheet { site, cores: take parser.cores }
@@ -61,8 +55,27 @@ fn without_comment(line: Str) -> Str {
   line
 }
 
+// Only LF ends a line here, but some editors also start a new one at each of these characters. So
+// what looks like the next core would be skipped as part of the comment.
+fn hides_text(comment: Str) -> Bool {
+  comment.trim_end().chars
+    .any(c => c is '\r' | '\u{b}' | '\u{c}' | '\u{85}' | '\u{2028}' | '\u{2029}')
+}
+
 fn Parser.add_mistake(edit self, line: Int?, take message: Text) {
   @mistakes.push(Mistake { line, message })
+}
+
+fn Parser.add_line(edit self, line: Int, text: Str) {
+  content = without_comment(text)
+  match content.cut('=') {
+    (name, some(value)) => @add_setting(line, name.trim(), value.trim())
+    (_, none) => if not content.is_blank() { @add_core(line, content) }
+  }
+
+  if hides_text(text[content.size..]) {
+    @add_mistake(line, "an unusual line break hides text in this comment, and should be retyped")
+  }
 }
 
 fn Parser.add_setting(edit self, line: Int, name: Str, text: Str) {

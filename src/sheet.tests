@@ -31,6 +31,16 @@ test "a # inside a name isn't a comment" {
   expect parse(settings + "B#4 ? ? ? ?").cores[0].name == "B#4"
 }
 
+test "a core that follows a comment and an unusual line break isn't skipped" {
+  line_break = each("\r", "\u{b}", "\u{c}", "\u{85}", "\u{2028}", "\u{2029}")
+  expect mistakes_in("{settings}{core_line} # fresh rock{line_break}b ? ? ? ?\n")
+    == ["6: an unusual line break hides text in this comment, and should be retyped"]
+}
+
+test "a stray carriage return at the end of a comment hides nothing" {
+  expect parse("{settings}{core_line} # fresh rock\r\r\n") == parse(settings + core_line)
+}
+
 test "every mistake is listed, by line" {
   text = """
     latitude = 135
