@@ -2,6 +2,7 @@ import ./angles { Azimuth }
 
 const settings = "latitude = 35\nlongitude = 33\nutc_offset = +3\ndeclination = -2\ntolerance = 3\n"
 const core_line = "a 1994-05-23 16:09 68 150"
+const unusual_breaks: List<Text> = ["\r", "\u{b}", "\u{c}", "\u{85}", "\u{2028}", "\u{2029}"]
 
 fn mistakes_in(text: Str) -> List<Text> {
   _ = parse(text) catch invalid {
@@ -32,7 +33,7 @@ test "a # inside a name isn't a comment" {
 }
 
 test "a core that follows a comment and an unusual line break isn't skipped" {
-  line_break = each("\r", "\u{b}", "\u{c}", "\u{85}", "\u{2028}", "\u{2029}")
+  line_break = each(unusual_breaks)
   expect mistakes_in("{settings}{core_line} # fresh rock{line_break}b ? ? ? ?\n")
     == ["6: an unusual line break hides text in this comment, and should be retyped"]
 }
@@ -105,5 +106,146 @@ test "any text is either a sheet or has a mistake" (text: Text) {
   _ = parse(settings + text) catch invalid {
     expect not invalid.mistakes.is_empty()
     return
+  }
+}
+
+// What a plain reader, written from NOTES.md, makes of a sheet. Line 0 stands for a missing
+// setting.
+data Understood {
+  bad_lines: Set<Int> = Set(),
+  settings: Map<Text, Text> = Map(),
+  cores: List<Core> = [],
+}
+
+const setting_names: List<Text> = [
+  "latitude", "longitude", "utc_offset", "declination", "tolerance",
+]
+
+fn is_valid_setting(name: Str, value: Str) -> Bool {
+  match name {
+    "latitude" => values.latitude(value) is not none
+    "longitude" => values.longitude(value) is not none
+    "utc_offset" => values.utc_offset(value) is not none
+    "declination" => values.declination(value) is not none
+    "tolerance" => values.tolerance(value) is not none
+    else => false
+  }
+}
+
+// Returns whether the words are a setting or a core that can be understood.
+fn Understood.add(edit self, words: [Str]) -> Bool {
+  line = words.join(" ")
+  if line.cut('=') is (name, some(value)) {
+    if @settings.has(name.trim()) { return false }
+    @settings[name.trim()] = value.trim()
+    return is_valid_setting(name.trim(), value.trim())
+  }
+
+  [name, date, clock, shadow, magnetic] = words else return words.is_empty()
+  is_new = @cores.all(core => unicode.name_key(core.name) != unicode.name_key(name))
+  core = Core {
+    name,
+    date: time.Date.parse(date),
+    time: values.time_of_day(clock),
+    shadow_angle: values.dial_reading(shadow),
+    magnetic: values.dial_reading(magnetic),
+  }
+
+  unread = [core.date is none, core.time is none, core.shadow_angle is none, core.magnetic is none]
+  @cores.push(core)
+  is_new and unread == words[1..].map(word => word == "?")
+}
+
+fn plain_reading(text: Str) -> Understood {
+  var understood = Understood {}
+  for index, line in text.trim_prefix("\u{feff}").lines() {
+    words = line.words().list()
+    comment_at = words.find_where(word => word.starts_with("#")) else words.size
+    is_blank = words[..comment_at].all(word => word.is_blank())
+    if not is_blank and not understood.add(words[..comment_at]) {
+      understood.bad_lines.add(index + 1)
+    }
+
+    // The comment is what's left of the line after the words before it.
+    var comment = line.trim()
+    for word in words[..comment_at] { comment = comment[word.size..].trim() }
+    if unusual_breaks.any(line_break => comment.contains(line_break)) {
+      understood.bad_lines.add(index + 1)
+    }
+  }
+
+  if not setting_names.all(name => understood.settings.has(name)) { understood.bad_lines.add(0) }
+  understood
+}
+
+// Exactly the bad lines have to be pointed out, and if there are none, all has to be read.
+fn expect_plain_reading(text: Str) {
+  understood = plain_reading(text)
+  sheet = parse(text) catch invalid {
+    expect not invalid.mistakes.is_empty()
+    expect Set.of(invalid.mistakes.map(mistake => mistake.line else 0)) == understood.bad_lines
+    return
+  }
+
+  expect understood.bad_lines.is_empty()
+  expect sheet.cores == understood.cores
+  expect sheet.site.place.latitude == values.latitude(understood.settings["latitude"])
+  expect sheet.site.place.longitude == values.longitude(understood.settings["longitude"])
+  expect sheet.site.utc_offset == values.utc_offset(understood.settings["utc_offset"])
+  expect sheet.site.declination == values.declination(understood.settings["declination"])
+  expect sheet.site.tolerance == values.tolerance(understood.settings["tolerance"])
+}
+
+// It has every kind of line, and names that are one typo apart.
+const varied_sheet = """
+  # Site 4
+  latitude = 35.5 # GPS
+  longitude=-33
+  a 1994-05-23 16:09 68 150 # fresh
+
+  utc_offset = +5:30
+  A1 ? 9:05:30 ? 7.5
+  declination = -2
+  B#4 1994-05-24 ? 360 ?\r
+  tolerance = 3
+  """
+
+const typos: List<Text> = ["", " ", "\n", "\r", "#", "=", "?", "1", "-", ".", ":", "a", "\u{a0}"]
+
+test "one typo anywhere in a sheet is either read as it stands or pointed out" {
+  expect parse(varied_sheet).cores.size == 3
+  typo = each(typos)
+  for at in 0..varied_sheet.size {
+    expect_plain_reading("{varied_sheet[..at]}{typo}{varied_sheet[at..]}")
+    expect_plain_reading("{varied_sheet[..at]}{typo}{varied_sheet[at + 1..]}")
+  }
+}
+
+type Damage = insert(u8, Char) | delete(u8) | repeat_line(u8) | drop_line(u8) | swap_lines(u8, u8)
+
+fn damaged(text: Str, damage: Damage) -> Text {
+  var chars = text.char_list().map(c => "{c}"), lines = text.split('\n').list()
+  match damage {
+    :insert(at, typo) => chars.insert(Int(at) % (chars.size + 1), "{typo}")
+    :delete(at) => if not chars.is_empty() { chars.remove(Int(at) % chars.size) }
+    :repeat_line(at) => return "{text}\n{lines[Int(at) % lines.size]}"
+    :drop_line(at) => {
+      lines.remove(Int(at) % lines.size)
+      return lines.join("\n")
+    }
+    :swap_lines(a, b) => {
+      lines.swap(Int(a) % lines.size, Int(b) % lines.size)
+      return lines.join("\n")
+    }
+  }
+
+  chars.join("")
+}
+
+test "however a sheet is damaged, exactly its bad lines are pointed out" (damages: List<Damage>) {
+  var text = Text(varied_sheet)
+  for damage in damages {
+    text = damaged(text, damage)
+    expect_plain_reading(text)
   }
 }
