@@ -54,3 +54,68 @@ test "an offset's sign covers its minutes" {
   expect utc_offset(each("", "-", "+-7", "--7", "5.5", "24", "530", "5:60", "5:30:10", "PDT"))
     is none
 }
+
+// Returns every text of at most `size` characters from the alphabet.
+fn spellings(alphabet: Str, size: Int) -> List<Text> {
+  var all: List<Text> = [""], longest: List<Text> = [""]
+  for _ in 0..size {
+    longest = longest.flat_map(start => alphabet.char_list().map(c => "{start}{c}"))
+    all.extend(longest)
+  }
+
+  all
+}
+
+fn sign_and_rest(text: Str) -> (Int, Str) {
+  if text.starts_with("-") { return (-1, text[1..]) }
+  (1, text.trim_prefix("+"))
+}
+
+// Reads digits with a sign and a point, either of which may be left out, using no floats.
+fn ten_thousandths(text: Str) -> Int? {
+  (sign, rest) = sign_and_rest(text)
+  (whole, after_point) = rest.cut('.')
+  fraction = after_point else ""
+  if whole.is_empty() and fraction.is_empty() { return none }
+  sign * Int(try "{whole}{fraction.pad_end(4, '0')}".parse_digits(10))
+}
+
+test "a short text is read as an angle exactly when it's a plain number in range" {
+  for text in spellings("0359.+-e", 5) {
+    exact = ten_thousandths(text) else {
+      expect dial_reading(text) is none and declination(text) is none and tolerance(text) is none
+      expect latitude(text) is none and longitude(text) is none
+      continue
+    }
+
+    rounded = (exact.sign() * ((exact.abs() + 50) / 100)).floor_mod(36_000)
+    degrees = F64(exact) / 10_000.0
+    expect dial_reading(text)?.units == within(exact, 0, 360, rounded)
+    expect declination(text)?.units == within(exact, -180, 360, rounded)
+    expect tolerance(text)?.units == within(exact, 0, 180, exact / 100)
+    expect latitude(text) == within(exact, -90, 90, degrees)
+    expect longitude(text) == within(exact, -180, 360, degrees)
+  }
+}
+
+fn within<T: Plain>(exact: Int, low: Int, high: Int, value: T) -> T? {
+  if low * 10_000 <= exact <= high * 10_000 { value } else { none }
+}
+
+// Reads H, HH, H:MM or HH:MM.
+fn minutes_in(text: Str) -> Int? {
+  (hour_digits, after_colon) = text.cut(':')
+  minute_digits = after_colon else "00"
+  if hour_digits.size > 2 or minute_digits.size != 2 { return none }
+  (hour, minute) = (try hour_digits.parse_digits(10), try minute_digits.parse_digits(10))
+  if hour < 24 and minute < 60 { Int(hour * 60 + minute) } else { none }
+}
+
+test "a short text is read as a time or an offset exactly when it's hours and minutes" {
+  for text in spellings("026:+-", 6) {
+    (sign, rest) = sign_and_rest(text)
+    expect utc_offset(text) == minutes_in(rest).map(minutes => sign * minutes)
+    expect time_of_day(text).map(clock => clock.hour * 60 + clock.minute)
+      == if text.has(':') { minutes_in(text) } else { none }
+  }
+}
