@@ -6,6 +6,8 @@ import ./cores { Core, Site }
 import ./sun
 import ./values
 
+part sheet_meaning
+
 pub data Sheet { site: Site, cores: List<Core> }
 
 // A mistake has no line if it's a setting that was left out.
@@ -36,8 +38,16 @@ type Parser {
 }
 
 pub fn parse(text: Str) -> Sheet {
+  // No core is skipped or made up, and no reading is guessed at.
+  claim if succeeds { are_cores_of(result.cores, lines_of(text)) }
+
   var parser = Parser {}
-  for index, line in text.trim_prefix("\u{feff}").lines() { parser.add_line(index + 1, line) }
+  lines = lines_of(text)
+  for index, line in lines {
+    invariant if parser.mistakes.is_empty() { are_cores_of(parser.cores, lines[..index]) }
+
+    parser.add_line(index + 1, line)
+  }
 
   if parser.site() is some(site) and parser.mistakes.is_empty() {
     return Sheet { site, cores: take parser.cores }
@@ -46,8 +56,14 @@ pub fn parse(text: Str) -> Sheet {
   fail Invalid { mistakes: parser.mistakes.sorted_by(mistake => mistake.line else 0) }
 }
 
+fn lines_of(text: Str) -> List<Str> { text.trim_prefix("\u{feff}").lines() }
+
 // A comment begins with a word that begins with #, so a core can be named BR#4.
 fn without_comment(line: Str) -> Str {
+  claim line.starts_with(result)
+  claim every at in 0..result.size { not starts_comment(line, at) }
+  claim result.size == line.size or starts_comment(line, result.size)
+
   for at, byte in line.bytes {
     if byte == '#' and (at == 0 or line[at - 1].is_space()) { return line[..at] }
   }
@@ -67,6 +83,15 @@ fn Parser.add_mistake(edit self, line: Int?, take message: Text) {
 }
 
 fn Parser.add_line(edit self, line: Int, text: Str) {
+  claim if @mistakes.is_empty() {
+    (old @mistakes).is_empty()
+      and if is_core_line(text) {
+        @cores.last() is some(core) and @cores == old @cores + [core] and describes(text, core)
+      } else {
+        @cores == old @cores
+      }
+  }
+
   content = without_comment(text)
   match content.cut('=') {
     (name, some(value)) => @add_setting(line, name.trim(), value.trim())
