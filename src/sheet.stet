@@ -41,10 +41,24 @@ pub fn parse(text: Str) -> Sheet {
   // No core is skipped or made up, and no reading is guessed at.
   claim if succeeds { are_cores_of(result.cores, lines_of(text)) }
 
+  // The site has the values that the sheet gives, and none is a default.
+  claim if succeeds { is_site_of(result.site, lines_of(text)) }
+
+  // Every line that can't be understood is pointed out, by its number.
+  claim every index, line in lines_of(text) {
+    if not is_understood(line) { fails invalid and points_out(invalid.mistakes, index + 1) }
+  }
+
+  claim if fails invalid { not invalid.mistakes.is_empty() }
+
   var parser = Parser {}
   lines = lines_of(text)
   for index, line in lines {
     invariant if parser.mistakes.is_empty() { are_cores_of(parser.cores, lines[..index]) }
+    invariant every at in 0..index { parser.accounts_for(at + 1, lines[at]) }
+    invariant every setting, entry in parser.settings {
+      1 <= entry.line <= index and setting_on(lines[entry.line - 1]) == setting
+    }
 
     parser.add_line(index + 1, line)
   }
@@ -90,6 +104,13 @@ fn Parser.add_line(edit self, line: Int, text: Str) {
       } else {
         @cores == old @cores
       }
+  }
+
+  claim @accounts_for(line, text)
+  claim (old @mistakes).is_prefix_of(@mistakes)
+  claim every setting, entry in old @settings { @settings.get(setting) == entry }
+  claim every setting, entry in @settings {
+    (old @settings).get(setting) == entry or (entry.line == line and setting_on(text) == setting)
   }
 
   content = without_comment(text)
@@ -181,6 +202,19 @@ fn Parser.setting<T: Plain>(edit self, setting: Setting, convert: fn(Str) -> T?)
 }
 
 fn Parser.site(edit self) -> Site? {
+  claim (old @mistakes).is_prefix_of(@mistakes) and @cores == old @cores
+  claim every setting, entry in old @settings {
+    is_valid_value(setting, entry.text) or points_out(@mistakes, entry.line)
+  }
+
+  claim if result is some(site) {
+    every setting: Setting {
+      (old @settings).get(setting) is some(entry) and has_setting(site, setting, entry.text)
+    }
+  } else {
+    not @mistakes.is_empty()
+  }
+
   // Every setting is read before giving up, so that each can add its mistake.
   latitude = @setting(:latitude, values.latitude)
   longitude = @setting(:longitude, values.longitude)

@@ -34,3 +34,76 @@ spec fn are_cores_of(cores: [Core], lines: [Str]) -> Bool {
   core_lines = lines.filter(line => is_core_line(line))
   cores.size == core_lines.size and every at, core in cores { describes(core_lines[at], core) }
 }
+
+// Returns none unless the line gives a value to one of the five settings.
+spec fn setting_on(line: Str) -> Setting? {
+  (name, some(_)) = without_comment(line).cut('=') else return none
+  Setting.from_name(name.trim())
+}
+
+spec fn value_on(line: Str) -> Str {
+  (_, some(value)) = without_comment(line).cut('=') else return ""
+  value.trim()
+}
+
+spec fn has_setting(site: Site, setting: Setting, value: Str) -> Bool {
+  match setting {
+    :latitude => identical(values.latitude(value), some(site.place.latitude))
+    :longitude => identical(values.longitude(value), some(site.place.longitude))
+    :utc_offset => values.utc_offset(value) == site.utc_offset
+    :declination => values.declination(value) == site.declination
+    :tolerance => values.tolerance(value) == site.tolerance
+  }
+}
+
+// Each setting is on some line, and every line that gives it has the site's value.
+spec fn is_site_of(site: Site, lines: [Str]) -> Bool {
+  (every setting: Setting {
+    any line in lines { setting_on(line) == setting }
+  })
+    and every line in lines {
+      if setting_on(line) is some(setting) { has_setting(site, setting, value_on(line)) }
+    }
+}
+
+spec fn is_valid_value(setting: Setting, value: Str) -> Bool {
+  match setting {
+    :latitude => values.latitude(value) is not none
+    :longitude => values.longitude(value) is not none
+    :utc_offset => values.utc_offset(value) is not none
+    :declination => values.declination(value) is not none
+    :tolerance => values.tolerance(value) is not none
+  }
+}
+
+spec fn is_valid_core(line: Str) -> Bool {
+  without_comment(line).words().list() is [_, date, clock, shadow, magnetic]
+    and (date == "?" or time.Date.parse(date) is not none)
+    and (clock == "?" or values.time_of_day(clock) is not none)
+    and (shadow == "?" or values.dial_reading(shadow) is not none)
+    and (magnetic == "?" or values.dial_reading(magnetic) is not none)
+}
+
+spec fn is_understood(line: Str) -> Bool {
+  content = without_comment(line)
+  if hides_text(line[content.size..]) { return false }
+  if setting_on(line) is some(setting) { return is_valid_value(setting, value_on(line)) }
+  if is_core_line(line) { is_valid_core(line) } else { content.is_blank() }
+}
+
+spec fn points_out(mistakes: [Mistake], line: Int) -> Bool {
+  any mistake in mistakes { mistake.line == line }
+}
+
+// A setting's value isn't looked at until the end, so until then it's enough that it's been kept.
+spec fn Parser.accounts_for(self, line: Int, text: Str) -> Bool {
+  points_out(@mistakes, line)
+    or if setting_on(text) is some(setting) {
+      not hides_text(text[without_comment(text).size..])
+        and @settings.get(setting) is some(entry)
+        and entry.line == line
+        and entry.text == value_on(text)
+    } else {
+      is_understood(text)
+    }
+}
