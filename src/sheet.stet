@@ -44,6 +44,11 @@ pub fn parse(text: Str) -> Sheet {
   // The site has the values that the sheet gives, and none is a default.
   claim if succeeds { is_site_of(result.site, lines_of(text)) }
 
+  // No setting overrides another, and no core can count twice in the mean.
+  claim if succeeds {
+    has_no_setting_twice(lines_of(text)) and has_no_core_twice(result.cores)
+  }
+
   // Every line that can't be understood is pointed out, by its number.
   claim every index, line in lines_of(text) {
     if not is_understood(line) { fails invalid and points_out(invalid.mistakes, index + 1) }
@@ -55,6 +60,10 @@ pub fn parse(text: Str) -> Sheet {
   lines = lines_of(text)
   for index, line in lines {
     invariant if parser.mistakes.is_empty() { are_cores_of(parser.cores, lines[..index]) }
+    invariant if parser.mistakes.is_empty() {
+      has_no_core_twice(parser.cores) and parser.knows_cores_before(index + 1)
+    }
+
     invariant every at in 0..index { parser.accounts_for(at + 1, lines[at]) }
     invariant every setting, entry in parser.settings {
       1 <= entry.line <= index and setting_on(lines[entry.line - 1]) == setting
@@ -104,6 +113,12 @@ fn Parser.add_line(edit self, line: Int, text: Str) {
       } else {
         @cores == old @cores
       }
+  }
+
+  claim if @mistakes.is_empty()
+      and (old self).knows_cores_before(line)
+      and has_no_core_twice(old @cores) {
+    @knows_cores_before(line + 1) and has_no_core_twice(@cores)
   }
 
   claim @accounts_for(line, text)

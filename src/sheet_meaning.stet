@@ -107,3 +107,26 @@ spec fn Parser.accounts_for(self, line: Int, text: Str) -> Bool {
       is_understood(text)
     }
 }
+
+spec fn has_no_setting_twice(lines: [Str]) -> Bool {
+  every at, line in lines {
+    every earlier in lines[..at] {
+      setting_on(line) is none or setting_on(line) != setting_on(earlier)
+    }
+  }
+}
+
+spec fn has_no_core_twice(cores: [Core]) -> Bool {
+  every at, core in cores {
+    every earlier in cores[..at] {
+      unicode.name_key(core.name) != unicode.name_key(earlier.name)
+    }
+  }
+}
+
+// Every core so far is known by its name, as being on one of the lines before this one.
+spec fn Parser.knows_cores_before(self, line: Int) -> Bool {
+  every core in @cores {
+    @line_by_core_name.get(unicode.name_key(core.name)) is some(first_line) and first_line < line
+  }
+}
