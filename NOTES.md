@@ -40,4 +40,6 @@
   wasn't changed isn't rewritten, and a template that wasn't changed creates nothing.
 - If the editor fails after saving, or the sheet can't be saved, the edit is left in the temporary
   folder, and the message names the file. If that can't be written, it's printed on standard error.
-- A sheet has to be UTF-8. One that isn't is refused before the editor opens.
+- A sheet has to be UTF-8. One that isn't is refused before the editor opens. An edit that isn't
+  is left in the temporary folder, with U+FFFD for each character that couldn't be read, and the
+  sheet stays as it was. An edit that adds a U+FFFD of its own is treated the same way.

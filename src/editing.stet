@@ -30,6 +30,11 @@ pub fn edit_sheet(path: Path) -> Text {
   bytes: [u8] = if opened.bytes is some(existing) { existing } else { template }
   original = bytes.utf8() else fail io.error(path, :not_utf8)
   edited = run_editor(original)
+  if is_garbled(original, edited) {
+    why = "the editor didn't save UTF-8, so some characters are lost and {path} wasn't changed"
+    fail NotSaved { message: "{why}. {rescue(edited)}" }
+  }
+
   if edited != original {
     save(path, opened, edited)
   } else if opened.bytes is none {
@@ -37,6 +42,11 @@ pub fn edit_sheet(path: Path) -> Text {
   }
 
   edited
+}
+
+// `user.any_editor` turns bytes that aren't UTF-8 into replacement characters, and doesn't say so.
+fn is_garbled(original: Str, edited: Str) -> Bool {
+  edited.count("\u{fffd}") > original.count("\u{fffd}")
 }
 
 // The editor's copy is gone by now, so `edited` may be all that's left of an evening's typing.

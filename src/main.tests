@@ -152,7 +152,7 @@ fn with_editor(scene: fn()) {
   )
 }
 
-fn edit_by_typing(typed: Str) -> CommandResult {
+fn edit_by_typing(typed: [u8]) -> CommandResult {
   write_file("/tmp/typed", typed)
   run_command("site")
 }
@@ -202,6 +202,22 @@ test "a sheet that isn't UTF-8 isn't opened, since saving would garble it" with 
     write_file("site", [0xb0])
     expect edit_by_typing(good_core).exit_code == 2
     expect scenarios.read_file_bytes("site") == [0xb0]
+  })
+}
+
+test "an edit that isn't UTF-8 is kept aside, and doesn't garble the sheet" with scenarios {
+  with_editor(() => {
+    // Whether or not the sheet already has a replacement character. 0xb0 is Latin-1's degree sign.
+    sheet = settings + each("", "# K\u{fffd}ln\n")
+    write_file("site", sheet)
+    result = edit_by_typing(concat([good_core, "# dip 40", [0xb0]]))
+    expect result.exit_code == 2 and result.stdout == ""
+    expect result.stderr.starts_with("orient: the editor didn't save UTF-8")
+    expect kept_edit(result.stderr) == "{sheet}{good_core}# dip 40\u{fffd}"
+    expect read_file("site") == sheet
+
+    expect edit_by_typing(good_core + "# dip 40°") == CommandResult { stdout: good_report }
+    expect read_file("site") == "{sheet}{good_core}# dip 40°"
   })
 }
 
