@@ -19,6 +19,33 @@ pub fn edit_sheet(path: Path) -> Text {
     last user.any_editor returned outcome and outcome is :saved(text) and text.bytes == contents
   }
 
+  // The editor starts from the sheet as it was read, and a save expects it to still be that way.
+  claim before file_changes.snapshot(from, _) { from == path and user.any_editor never called }
+  claim before user.any_editor(given, _, _) {
+    last file_changes.snapshot returned seen
+      and given.bytes == if seen.bytes is some(existing) { existing } else { template }
+  }
+
+  claim before file_changes.Snapshot.replace_if_unchanged(expected, target, _) {
+    target == path and last file_changes.snapshot returned seen and seen.bytes == expected.bytes
+  }
+
+  // Whatever the editor changed either reaches the sheet or is rescued.
+  claim after user.any_editor(given, _, _) returned outcome {
+    if outcome is :saved(text) and text != given {
+      if succeeds {
+        file_changes.Snapshot.replace_if_unchanged(_, _, text.bytes) returned _
+      } else {
+        rescue(text) called
+      }
+    }
+  }
+
+  // What's checked next is what the editor saved.
+  claim if succeeds {
+    last user.any_editor returned outcome and outcome is :saved(text) and text == result
+  }
+
   claim never uses files except [
     files.read,
     file_changes.Snapshot.replace_if_unchanged,
@@ -70,6 +97,12 @@ fn save(path: Path, opened: file_changes.Snapshot, edited: Str) {
 
 // Puts the edit somewhere else, and returns a sentence that says where.
 fn rescue(edited: Str) -> Text {
+  claim io.print_error(edited) called or any io.save_private(kept, contents) returned _ {
+    contents == edited.bytes and result == "Your edit is in {kept}"
+  }
+
+  claim never uses files except [files.read, io.save_private]
+
   file: Path = "{io.temp_folder()}/orient-{codec.hex(Random.bytes(6))}.txt"
   io.save_private(file, edited) catch e {
     io.print_error(edited)

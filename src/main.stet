@@ -23,6 +23,9 @@ table Outcome  | exit_code: u8 {
   no_report    | 2
 }
 
+// Nothing is written except through `edit_sheet`, whose claims say what it may write.
+claim never uses files except [files.read, editing.edit_sheet]
+
 fn main() -> u8 {
   claim if check returned :all_accepted { result == 0 }
   claim if check returned :needs_work { result == 1 }
@@ -61,6 +64,8 @@ fn run(options: Options) -> Outcome {
   claim if succeeds {
     check.calls.size == 1 and last check returned outcome and outcome == result
   }
+
+  claim if options.no_edit { editing.edit_sheet never called }
 
   path = options.sheet.path()
   text = if options.no_edit { io.read_text(path) } else { editing.edit_sheet(path) }
