@@ -40,5 +40,12 @@ expect_exit 2 env VISUAL=./no-such-editor "$PROGRAM" site.txt
 expect_text err "the sheet wasn't changed"
 cmp edited site.txt
 
+# An editor that's killed after saving leaves the sheet alone, and its draft is kept.
+echo 'echo "# typed before the crash" >> "$1"; kill -KILL $$' > editor
+expect_exit 2 env TMPDIR="$PWD" VISUAL='exec sh editor' "$PROGRAM" site.txt
+expect_text err 'ended by signal 9'
+expect_text "$(sed 's/.*Your edit is in //' err)" '# typed before the crash'
+cmp edited site.txt
+
 expect_exit 0 "$PROGRAM" --help
 expect_text out usage
