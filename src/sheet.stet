@@ -54,10 +54,12 @@ pub fn parse(text: Str) -> Sheet {
     if not is_understood(line) { fails invalid and points_out(invalid.mistakes, index + 1) }
   }
 
+  // A sheet is only refused for a mistake, and then at least one is listed.
+  claim if has_no_mistake(lines_of(text)) { succeeds }
   claim if fails invalid { not invalid.mistakes.is_empty() }
 
   var parser = Parser {}
-  lines = lines_of(text)
+  lines = text.trim_prefix("\u{feff}").lines()
   for index, line in lines {
     invariant if parser.mistakes.is_empty() { are_cores_of(parser.cores, lines[..index]) }
     invariant if parser.mistakes.is_empty() {
@@ -69,6 +71,13 @@ pub fn parse(text: Str) -> Sheet {
       1 <= entry.line <= index and setting_on(lines[entry.line - 1]) == setting
     }
 
+    invariant if has_no_mistake(lines) { parser.mistakes.is_empty() }
+    invariant every key, first_line in parser.line_by_core_name {
+      1 <= first_line <= index and core_key_on(lines[first_line - 1]) == key
+    }
+
+    // Whatever the parser has seen came from an earlier line, which a good line doesn't repeat.
+    prove if has_no_mistake(lines) { is_understood(line) and parser.is_new(line) }
     parser.add_line(index + 1, line)
   }
 
@@ -78,8 +87,6 @@ pub fn parse(text: Str) -> Sheet {
 
   fail Invalid { mistakes: parser.mistakes.sorted_by(mistake => mistake.line else 0) }
 }
-
-fn lines_of(text: Str) -> List<Str> { text.trim_prefix("\u{feff}").lines() }
 
 // A comment begins with a word that begins with #, so a core can be named BR#4.
 fn without_comment(line: Str) -> Str {
@@ -106,6 +113,7 @@ fn Parser.add_mistake(edit self, line: Int?, take message: Text) {
 }
 
 fn Parser.add_line(edit self, line: Int, text: Str) {
+  // While there's no mistake, a core's line adds that core, and its name is new.
   claim if @mistakes.is_empty() {
     (old @mistakes).is_empty()
       and if is_core_line(text) {
@@ -121,11 +129,19 @@ fn Parser.add_line(edit self, line: Int, text: Str) {
     @knows_cores_before(line + 1) and has_no_core_twice(@cores)
   }
 
+  // This line is dealt with, and what was found on earlier ones is kept.
   claim @accounts_for(line, text)
   claim (old @mistakes).is_prefix_of(@mistakes)
   claim every setting, entry in old @settings { @settings.get(setting) == entry }
   claim every setting, entry in @settings {
     (old @settings).get(setting) == entry or (entry.line == line and setting_on(text) == setting)
+  }
+
+  // A good line adds no mistake, and uses up no name but its own.
+  claim if is_understood(text) and (old self).is_new(text) { @mistakes == old @mistakes }
+  claim every key, first_line in @line_by_core_name {
+    (old @line_by_core_name).get(key) == first_line
+      or (first_line == line and core_key_on(text) == key)
   }
 
   content = without_comment(text)
@@ -228,6 +244,12 @@ fn Parser.site(edit self) -> Site? {
     }
   } else {
     not @mistakes.is_empty()
+  }
+
+  claim if every setting: Setting {
+    (old @settings).get(setting) is some(entry) and is_valid_value(setting, entry.text)
+  } {
+    result is not none and @mistakes == old @mistakes
   }
 
   // Every setting is read before giving up, so that each can add its mistake.

@@ -1,6 +1,8 @@
 // What the lines of a sheet mean, for the parser's claims. None of this is built.
 part of sheet
 
+spec fn lines_of(text: Str) -> List<Str> { text.trim_prefix("\u{feff}").lines() }
+
 spec fn starts_comment(line: [u8], at: Int) -> Bool {
   0 <= at < line.size and line[at] == '#' and (at == 0 or line[at - 1].is_space())
 }
@@ -56,17 +58,21 @@ spec fn has_setting(site: Site, setting: Setting, value: Str) -> Bool {
   }
 }
 
+spec fn has_every_setting(lines: [Str]) -> Bool {
+  every setting: Setting {
+    any line in lines { setting_on(line) == setting }
+  }
+}
+
 // Each setting is on some line, and every line that gives it has the site's value.
 spec fn is_site_of(site: Site, lines: [Str]) -> Bool {
-  (every setting: Setting {
-    any line in lines { setting_on(line) == setting }
-  })
-    and every line in lines {
-      if setting_on(line) is some(setting) { has_setting(site, setting, value_on(line)) }
-    }
+  has_every_setting(lines) and every line in lines {
+    if setting_on(line) is some(setting) { has_setting(site, setting, value_on(line)) }
+  }
 }
 
 spec fn is_valid_value(setting: Setting, value: Str) -> Bool {
+  if value.is_empty() or value == "?" { return false }
   match setting {
     :latitude => values.latitude(value) is not none
     :longitude => values.longitude(value) is not none
@@ -129,4 +135,27 @@ spec fn Parser.knows_cores_before(self, line: Int) -> Bool {
   every core in @cores {
     @line_by_core_name.get(unicode.name_key(core.name)) is some(first_line) and first_line < line
   }
+}
+
+// What a core's name is compared by. Returns none for any other line.
+spec fn core_key_on(line: Str) -> Text? {
+  if is_core_line(line) and without_comment(line).words().list() is [name, ..] {
+    unicode.name_key(name)
+  } else {
+    none
+  }
+}
+
+spec fn has_no_mistake(lines: [Str]) -> Bool {
+  has_every_setting(lines) and has_no_setting_twice(lines) and every at, line in lines {
+    is_understood(line) and every earlier in lines[..at] {
+      core_key_on(line) is none or core_key_on(line) != core_key_on(earlier)
+    }
+  }
+}
+
+// Whether the line repeats no setting and no core that's been seen.
+spec fn Parser.is_new(self, text: Str) -> Bool {
+  if setting_on(text) is some(setting) { return not @settings.has(setting) }
+  if core_key_on(text) is some(key) { not @line_by_core_name.has(key) } else { true }
 }
