@@ -23,7 +23,8 @@ A sheet that doesn't exist yet starts from a template. The last command prints:
     Mean local declination: 14.85 (14.85 E)
 
 It exits with 0 if every core is accepted, and with 1 if any is rejected or incomplete, or there are
-none. It exits with 2 if the sheet has mistakes, which it lists by line, or can't be read or saved.
+none. It exits with 2 if the sheet has mistakes, which it lists by line, or can't be read or saved,
+or if the report can't be printed.
 
 ## The sheet
 
@@ -43,23 +44,64 @@ plus 180, plus the shadow angle.
 
 ## What's proved
 
+Each of these holds for every input, in any run that isn't cut short.
+
+**Reading the sheet**
+
+- Every line that isn't blank, a comment, a valid setting or a valid core is listed as a mistake,
+  with its number. A sheet with any mistake gets no report, and one with none is never refused.
+- A sheet that gets a report has each setting once and no core's name twice. The site has the values
+  on the settings' lines, and the cores are those on the other lines, in order. A reading is a gap
+  only where the sheet has `?`.
+- These proofs stop at single values. Which words are valid angles, times and offsets, and what they
+  stand for, is only tested. So is which unusual line breaks make a comment a mistake.
+
+**Judging a core**
+
 - Every azimuth is at least 0 and less than 360, and wrapping one doesn't change its direction.
 - A disagreement is the smaller angle between two azimuths, and never above 180.
-- Every core without a gap is judged, and is accepted exactly when the disagreement between its two
-  reported azimuths is within the tolerance.
-- The declination that an accepted core implies is within the tolerance of the sheet's.
-- Striking out a rejected or incomplete core never changes the mean.
-- Universal time is the watch's time minus its offset, and two watches that show the same instant
-  give the same sun.
-- What's written to the sheet is exactly what the editor handed back.
+- A core's sun is worked out from the site's place and offset, and that core's date and time.
+  Universal time is the watch's time minus its offset, and writing the same instant in another zone
+  changes no azimuth and no verdict. Where the sun is at that instant is only tested.
+- The true azimuth is the sun's, plus 180, plus the shadow angle. It's compared with the magnetic
+  reading plus the site's declination.
+- Every core without a gap is judged, and is accepted exactly when the disagreement between those
+  two azimuths is within the tolerance.
+- The declination that a core implies is its true azimuth minus its magnetic reading, whatever the
+  sheet's declination is. For an accepted core, it's within the tolerance of the sheet's.
+- The values that are averaged are the accepted cores' implied declinations, once each. So striking
+  out any other core never changes the mean, and there's no mean if none is accepted. The averaging
+  itself is only tested.
+
+**The report and the exit code**
+
+- Unless printing fails, the report has a row for every core, in the sheet's order, with that core's
+  name, azimuths, disagreement and verdict. It ends with the mean, if there is one.
+- A run that checks a sheet exits with 0 exactly when the report was printed, there's a core, and
+  all are accepted. It exits with 1 after any other report, and otherwise with 2.
+
+**Editing**
+
+- What's written to the sheet is exactly what the editor handed back, and the save is conditional on
+  the sheet still being as it was when the editor opened. A program other than this one that writes
+  in the instant between that check and the save can still be overwritten.
+- If the editor exits with 0 and hands back a changed text, that's saved to the sheet, saved to
+  another file or printed on standard error. What's then checked is that same text.
+- With `--no-edit`, no file is written.
 
 ## What's only tested
 
 - The sun's position, against two published examples, and to 0.01 degrees of sky against the
   Astronomical Almanac's formulas from 1950 to 2050.
-- Getting the two azimuths from the sheet's readings and offset, and the averaging itself.
-- Reading the sheet, listing its mistakes and printing the report.
-- That an edit survives mistakes in it, an editor that fails, a second person editing and a full
-  disk, and that a power cut leaves the old sheet or the new one.
+- The circular mean, against a plain model.
+- Reading single values, on examples and on every short spelling from a few characters.
+- The wording of mistakes and how their line numbers are printed. That a good line isn't listed
+  along with the bad ones is tested against a plain reader, on sheets that are damaged anywhere.
+- The report's headings, counts and warnings, and the degrees east or west.
+- That an editor that fails or is killed leaves its draft, that the message says where an edit was
+  kept, and that an edit that isn't UTF-8 leaves the sheet alone. The characters that weren't UTF-8
+  are lost, even from the copy that's kept.
+- That a second person editing and a full disk lose no edit, and that a power cut leaves the old
+  sheet or the new one.
 
-That the sun's direction is a finite number is checked on every call.
+That the sun's direction and the mean's are finite numbers is checked on every call.
