@@ -27,6 +27,7 @@ table Outcome  | exit_code: u8 {
 claim never uses files except [files.read, editing.edit_sheet]
 
 fn main() -> u8 {
+  claim run called or cli.read failed _
   claim if check returned :all_accepted { result == 0 }
   claim if check returned :needs_work { result == 1 }
   claim if check returned :no_report or run failed _ { result == 2 }
@@ -112,4 +113,8 @@ fn mistake_text(path: Path, mistake: sheet.Mistake) -> Text {
 }
 
 // Prints one line on standard error, with any control characters escaped.
-fn complain(message: Str) { Log.line(system.unquoted_line(message)) }
+fn complain(message: Str) {
+  claim Log.line.calls.size == 1
+
+  Log.line(system.unquoted_line(message))
+}
