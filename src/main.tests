@@ -245,6 +245,22 @@ test "when two people edit at once, one is saved and the other's edit is kept as
   })
 }
 
+test "a sheet that changes under an editor that saves nothing gets no report" with scenarios {
+  with_editor(() => {
+    write_file("site", good_sheet)
+    write_file("/tmp/typed", "")
+    process = start_command("site")
+    scenarios.wait(10s)
+    with_bad_core = good_sheet + "b 1994-05-23 16:09 68 10\n"
+    write_file("site", with_bad_core)
+
+    expect process.wait_for_exit(1m) == 2
+    expect process.stdout() == ""
+    expect process.stderr().starts_with("orient: site was changed by something else")
+    expect read_file("site") == with_bad_core
+  })
+}
+
 test "an edit that can't be saved anywhere is printed" with scenarios {
   with_editor(() => {
     write_file("/tmp/typed", good_core)
