@@ -46,6 +46,15 @@ pub fn edit_sheet(path: Path) -> Text {
     last user.any_editor returned outcome and outcome is :saved(text) and text == result
   }
 
+  // It's also what the sheet holds, having been written there or read from it since the editor
+  // closed.
+  claim after user.any_editor(_, _, _) returned _ {
+    if succeeds {
+      file_changes.Snapshot.replace_if_unchanged(_, path, result.bytes) returned _
+        or any io.read(from, _) returned contents { from == path and contents == result.bytes }
+    }
+  }
+
   claim never uses files except [
     files.read,
     file_changes.Snapshot.replace_if_unchanged,
