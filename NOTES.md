@@ -38,6 +38,8 @@
 - A row has a warning if the sun was more than 1 degree below the horizon, or more than 85 above it.
 - The editor works on a copy, and the sheet is replaced when the editor exits with 0. A sheet that
   wasn't changed isn't rewritten, and a template that wasn't changed creates nothing.
+- A sheet that something else changed while the editor was open gets no report, even if I changed
+  nothing myself.
 - If the editor fails after saving, or the sheet can't be saved, the edit is left in the temporary
   folder, and the message names the file. If that can't be written, it's printed on standard error.
 - A sheet has to be UTF-8. One that isn't is refused before the editor opens. An edit that isn't

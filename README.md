@@ -86,7 +86,9 @@ Each of these holds for every input, in any run that isn't cut short.
   the sheet still being as it was when the editor opened. A program other than this one that writes
   in the instant between that check and the save can still be overwritten.
 - If the editor exits with 0 and hands back a changed text, that's saved to the sheet, saved to
-  another file or printed on standard error. What's then checked is that same text.
+  another file or printed on standard error.
+- What's checked is the text that the editor handed back, and only after it has been saved to the
+  sheet, or the sheet has been read again and found to hold it.
 - With `--no-edit`, no file is written.
 
 ## What's only tested

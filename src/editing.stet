@@ -75,6 +75,8 @@ pub fn edit_sheet(path: Path) -> Text {
     save(path, opened, edited)
   } else if opened.bytes is none {
     fail NotSaved { message: "nothing was filled in, so {path} wasn't created" }
+  } else if io.read(path) != edited.bytes {
+    fail NotSaved { message: "{changed_meanwhile(path)}, so it wasn't checked" }
   }
 
   edited
@@ -94,14 +96,14 @@ fn save(path: Path, opened: file_changes.Snapshot, edited: Str) {
   }
 
   opened.replace_if_unchanged(path, edited) catch e {
-    why: Text = if e.reason is :changed {
-      "{path} was changed by something else while you were editing it"
-    } else {
-      "couldn't save {e}"
-    }
+    why: Text = if e.reason is :changed { changed_meanwhile(path) } else { "couldn't save {e}" }
 
     fail NotSaved { message: "{why}. {rescue(edited)}" }
   }
+}
+
+fn changed_meanwhile(path: Path) -> Text {
+  "{path} was changed by something else while you were editing it"
 }
 
 // Puts the edit somewhere else, and returns a sentence that says where.
