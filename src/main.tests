@@ -275,6 +275,34 @@ test "an edit that can't be saved anywhere is printed" with scenarios {
   })
 }
 
+// Returns what's in the temporary folder, apart from what the fake editor types.
+fn temporary_files() -> List<List<u8>> {
+  var found = List<List<u8>>()
+  scenarios.main_host().edit_disk(
+    disk => for name, contents in disk.files {
+      if name.contains("tmp/") and not name.ends_with("typed") { found.push(contents) }
+    }
+  )
+
+  found
+}
+
+test "an edit outlasts a save that hangs and is killed" with scenarios {
+  with_editor(() => {
+    write_file("/tmp/typed", good_core)
+    process = start_command("site")
+    scenarios.wait(10s)
+    scenarios.set_disk_fault(:stalled("site"), checks_next_run: false)
+
+    expect process.wait_for_exit(5m) is none
+    process.signal(:kill)
+    scenarios.set_disk_fault(:ok)
+    expect process.wait_for_exit(1m) is not none
+    expect read_file("site") == settings
+    expect temporary_files() == [copy good_sheet.bytes]
+  })
+}
+
 test "a power cut at any moment leaves the old sheet or the new one" with scenarios {
   with_editor(() => {
     operation = each(1..=60)
