@@ -41,6 +41,11 @@ pub fn edit_sheet(path: Path) -> Text {
     }
   }
 
+  // A save may hang or be killed, so the edit is put somewhere else first, if it can be.
+  claim before file_changes.Snapshot.replace_if_unchanged(_, _, contents) {
+    io.save_private(_, contents) called
+  }
+
   // What's checked next is what the editor saved.
   claim if succeeds {
     last user.any_editor returned outcome and outcome is :saved(text) and text == result
