@@ -42,6 +42,9 @@
   nothing myself.
 - If the editor fails after saving, or the sheet can't be saved, the edit is left in the temporary
   folder, and the message names the file. If that can't be written, it's printed on standard error.
+- If the tool is killed while the editor is open or the sheet is being saved, there's no message, but
+  what I saved is in the temporary folder, as `tmp-*-draft.txt` or `orient-*.txt`. It's in neither
+  for an instant after the editor closes.
 - A sheet has to be UTF-8. One that isn't is refused before the editor opens. An edit that isn't
   is left in the temporary folder, with U+FFFD for each character that couldn't be read, and the
   sheet stays as it was. An edit that adds a U+FFFD of its own is treated the same way.

@@ -87,6 +87,8 @@ Each of these holds for every input, in any run that isn't cut short.
   in the instant between that check and the save can still be overwritten.
 - If the editor exits with 0 and hands back a changed text, that's saved to the sheet, saved to
   another file or printed on standard error.
+- Before the save starts, the tool tries to put a spare copy of the edit in another file. That's only
+  removed once the sheet has the edit.
 - What's checked is the text that the editor handed back, and only after it has been saved to the
   sheet, or the sheet has been read again and found to hold it.
 - With `--no-edit`, no file is written.
@@ -103,7 +105,7 @@ Each of these holds for every input, in any run that isn't cut short.
 - That an editor that fails or is killed leaves its draft, that the message says where an edit was
   kept, and that an edit that isn't UTF-8 leaves the sheet alone. The characters that weren't UTF-8
   are lost, even from the copy that's kept.
-- That a second person editing and a full disk lose no edit, and that a power cut leaves the old
-  sheet or the new one.
+- That a second person editing, a full disk and a save that hangs lose no edit, and that a power cut
+  leaves the old sheet or the new one.
 
 That the sun's direction and the mean's are finite numbers is checked on every call.

@@ -36,7 +36,7 @@ pub fn edit_sheet(path: Path) -> Text {
       if succeeds {
         file_changes.Snapshot.replace_if_unchanged(_, _, text.bytes) returned _
       } else {
-        rescue(text) called
+        rescue(_, text) called
       }
     }
   }
@@ -60,12 +60,8 @@ pub fn edit_sheet(path: Path) -> Text {
     }
   }
 
-  claim never uses files except [
-    files.read,
-    file_changes.Snapshot.replace_if_unchanged,
-    user.any_editor,
-    rescue,
-  ]
+  claim before rescue(file, _) { last spare_path returned spare and file == spare }
+  claim never uses files except [files.read, user.any_editor, save, rescue]
 
   opened = file_changes.snapshot(path)
   bytes: [u8] = if opened.bytes is some(existing) { existing } else { template }
@@ -73,7 +69,7 @@ pub fn edit_sheet(path: Path) -> Text {
   edited = run_editor(original)
   if is_garbled(original, edited) {
     why = "the editor didn't save UTF-8, so some characters are lost and {path} wasn't changed"
-    fail NotSaved { message: "{why}. {rescue(edited)}" }
+    fail NotSaved { message: "{why}. {rescue(spare_path(), edited)}" }
   }
 
   if edited != original {
@@ -95,31 +91,53 @@ fn is_garbled(original: Str, edited: Str) -> Bool {
 // The editor's copy is gone by now, so `edited` may be all that's left of an evening's typing.
 fn save(path: Path, opened: file_changes.Snapshot, edited: Str) {
   claim if fails {
-    rescue(edited) called
+    rescue(_, edited) called
   } else {
     file_changes.Snapshot.replace_if_unchanged(_, _, edited.bytes) returned _
   }
 
+  // Apart from the sheet, only the spare copy is touched, and it stays until the sheet has the
+  // edit.
+  claim before io.save_private(file, _) { last spare_path returned spare and file == spare }
+  claim before io.remove(file, _) {
+    last spare_path returned spare
+      and file == spare
+      and file_changes.Snapshot.replace_if_unchanged(_, path, edited.bytes) returned _
+  }
+
+  claim never uses files except [
+    files.read,
+    file_changes.Snapshot.replace_if_unchanged,
+    io.save_private,
+    io.remove,
+  ]
+
+  spare = spare_path()
+  io.save_private(spare, edited) catch _ {}  // The sheet's own disk may still have room.
   opened.replace_if_unchanged(path, edited) catch e {
     why: Text = if e.reason is :changed { changed_meanwhile(path) } else { "couldn't save {e}" }
 
-    fail NotSaved { message: "{why}. {rescue(edited)}" }
+    fail NotSaved { message: "{why}. {rescue(spare, edited)}" }
   }
+
+  io.remove(spare, durable: false) catch _ {}  // A copy that's left over does no harm.
 }
+
+fn spare_path() -> Path { "{io.temp_folder()}/orient-{codec.hex(Random.bytes(6))}.txt" }
 
 fn changed_meanwhile(path: Path) -> Text {
   "{path} was changed by something else while you were editing it"
 }
 
-// Puts the edit somewhere else, and returns a sentence that says where.
-fn rescue(edited: Str) -> Text {
+// Puts the edit in `file` or else prints it, and returns a sentence that says where it is.
+fn rescue(file: Path, edited: Str) -> Text {
   claim io.print_error(edited) called or any io.save_private(kept, contents) returned _ {
     contents == edited.bytes and result == "Your edit is in {kept}"
   }
 
+  claim before io.save_private(kept, _) { kept == file }
   claim never uses files except [files.read, io.save_private]
 
-  file: Path = "{io.temp_folder()}/orient-{codec.hex(Random.bytes(6))}.txt"
   io.save_private(file, edited) catch e {
     io.print_error(edited)
     return "Your edit is printed above, since it couldn't be put in {e}"

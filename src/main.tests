@@ -161,6 +161,7 @@ test "an edit is saved and then checked" with scenarios {
   with_editor(() => {
     expect edit_by_typing(good_core) == CommandResult { stdout: good_report }
     expect read_file("site") == good_sheet
+    expect temporary_files().is_empty()
   })
 }
 
