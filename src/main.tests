@@ -127,13 +127,14 @@ test "the rows and the mean match a plain model" (
   })
 }
 
-// Adds what was typed to the end of the file, and quits a minute later. Like vim, it exits with 1
-// after ":cq".
+// Adds what was typed to the end of the file, and quits a minute later. Like vim, it starts by
+// emptying the file for ":%d", and exits with 1 after ":cq".
 fn fake_editor(_program: Str) -> u8 {
   file = Env.get("APP_FILE") else panic("user.any_editor names the file in this variable")
   {
     typed = io.read("/tmp/typed")
-    io.save("{file}", concat([io.read("{file}"), typed.strip_suffix(":cq") else typed]))
+    text = typed.strip_suffix(":cq") else typed
+    io.save("{file}", text.strip_prefix(":%d") else concat([io.read("{file}"), text]))
     _ = tasks.sleep(1m)
     if typed.ends_with(":cq") { 1 } else { 0 }
   } catch e {
@@ -219,6 +220,17 @@ test "an edit that isn't UTF-8 is kept aside, and doesn't garble the sheet" with
 
     expect edit_by_typing(good_core + "# dip 40°") == CommandResult { stdout: good_report }
     expect read_file("site") == "{sheet}{good_core}# dip 40°"
+  })
+}
+
+test "mending one lost character doesn't let another one garble the sheet" with scenarios {
+  with_editor(() => {
+    sheet = "{good_sheet}# K\u{fffd}ln\n"
+    write_file("site", sheet)
+    result = edit_by_typing(concat([":%d", good_sheet, "# Koeln, dip 40", [0xb0]]))
+    expect result.exit_code == 2 and result.stdout == ""
+    expect kept_edit(result.stderr) == "{good_sheet}# Koeln, dip 40\u{fffd}"
+    expect read_file("site") == sheet
   })
 }
 
