@@ -234,6 +234,44 @@ test "mending one lost character doesn't let another one garble the sheet" with 
   })
 }
 
+const damaged_words: List<Text> = ["K\u{fffd}ln", "40\u{fffd}", "\u{fffd}"]
+
+type Mending = left | deleted | retyped
+type HighByte = u8 where it >= 0x80
+type NewWord = ascii | utf8 | latin1(HighByte)
+
+test "the sheet gets the very bytes that the editor saved, or stays as it was" (
+  mendings: [Mending; 3],
+  new_word: NewWord,
+) with scenarios {
+  sheet = "{good_sheet}# {damaged_words.join(" ")}\n"
+  var saved = concat([good_sheet, "# dip"])
+  match new_word {
+    :ascii => saved.extend("-")
+    :utf8 => saved.extend("°")
+    :latin1(byte) => saved.push(byte)
+  }
+
+  for at, word in damaged_words {
+    match mendings[at] {
+      :left => saved.extend("\n# {word}")
+      :deleted => {}
+      :retyped => saved.extend(" {word.replace("\u{fffd}", "ö")}")
+    }
+  }
+
+  with_editor(() => {
+    write_file("site", sheet)
+    result = edit_by_typing(concat([":%d", saved]))
+    if saved.utf8() is some(text) {
+      expect result == CommandResult { stdout: good_report } and read_file("site") == text
+    } else {
+      expect result.exit_code == 2 and read_file("site") == sheet
+      expect kept_edit(result.stderr) == saved.utf8_lossy()
+    }
+  })
+}
+
 test "with no editor, it says what to do" with scenarios {
   with_tool(() => {
     write_file("site", good_sheet)
