@@ -47,4 +47,4 @@
   for an instant after the editor closes.
 - A sheet has to be UTF-8. One that isn't is refused before the editor opens. An edit that isn't
   is left in the temporary folder, with U+FFFD for each character that couldn't be read, and the
-  sheet stays as it was. An edit that adds a U+FFFD of its own is treated the same way.
+  sheet stays as it was. So is an edit that adds or changes a word with a U+FFFD of its own.

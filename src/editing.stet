@@ -9,6 +9,9 @@ import user
 // What a sheet that doesn't exist yet starts as.
 const template: [u8] = embed "template.txt"
 
+// Stands for a character that couldn't be read.
+const replacement = "\u{fffd}"
+
 // The edit didn't reach the sheet, for this reason.
 pub data NotSaved { message: Text }
 
@@ -68,8 +71,9 @@ pub fn edit_sheet(path: Path) -> Text {
   original = bytes.utf8() else fail io.error(path, :not_utf8)
   edited = run_editor(original)
   if is_garbled(original, edited) {
-    why = "the editor didn't save UTF-8, so some characters are lost and {path} wasn't changed"
-    fail NotSaved { message: "{why}. {rescue(spare_path(), edited)}" }
+    why = "the editor didn't save UTF-8, or a new word has U+FFFD, so {path} wasn't changed"
+    loss = "Characters that weren't UTF-8 are lost"
+    fail NotSaved { message: "{why}. {loss}. {rescue(spare_path(), edited)}" }
   }
 
   if edited != original {
@@ -84,8 +88,20 @@ pub fn edit_sheet(path: Path) -> Text {
 }
 
 // `user.any_editor` turns bytes that aren't UTF-8 into replacement characters, and doesn't say so.
+// So one is only trusted in a word that the sheet already had, and no more often than it had it.
 fn is_garbled(original: Str, edited: Str) -> Bool {
-  edited.count("\u{fffd}") > original.count("\u{fffd}")
+  if not edited.contains(replacement) { return false }
+
+  var added = Map<Text, Int>()
+  for word in edited.words() {
+    if word.contains(replacement) { added.increment(word) }
+  }
+
+  for word in original.words() {
+    if edit added.get(word) is some(count) { count -= 1 }
+  }
+
+  added.any((_, count) => count > 0)
 }
 
 // The editor's copy is gone by now, so `edited` may be all that's left of an evening's typing.
