@@ -42,6 +42,16 @@ test "a stray carriage return at the end of a comment hides nothing" {
   expect parse("{settings}{core_line} # fresh rock\r\r\n") == parse(settings + core_line)
 }
 
+test "a zero-width space doesn't hide that a core is listed twice" {
+  expect mistakes_in("{settings}{core_line}\n\u{200b}{core_line}")
+    == ["7: core \u{200b}a is already on line 6"]
+}
+
+test "a no-break space doesn't bring back a core that's commented out" {
+  expect mistakes_in("{settings}\u{a0}#{core_line}")
+    == ["6: this line starts with a character that doesn't show, which should be deleted"]
+}
+
 test "every mistake is listed, by line" {
   text = """
     latitude = 135
