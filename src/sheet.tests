@@ -52,6 +52,39 @@ test "a no-break space doesn't bring back a core that's commented out" {
     == ["6: this line starts with a character that doesn't show, which should be deleted"]
 }
 
+fn chars_with(property: Str) -> List<Char> {
+  bounds = unicode.property_ranges(property) else panic("Unicode has that property")
+  var chars = List<Char>()
+  for at in 0..bounds.size by 2 {
+    for code in bounds[at]..=bounds[at + 1] {
+      chars.push(Char.of(u32(code)) else panic("it isn't a surrogate"))
+    }
+  }
+
+  chars
+}
+
+fn unseen_chars() -> List<Char> {
+  chars_with("White_Space") + chars_with("Default_Ignorable_Code_Point")
+}
+
+// Each line would repeat the first core, be a comment or lack a name, but for what's put in it.
+test "no character that doesn't show adds a core to a sheet" {
+  (before, after) =
+    each([("", "é1"), ("e", "\u{301}1"), ("É", "1"), ("é1", ""), ("", "#b"), ("", "")])
+  for unseen in unseen_chars() {
+    sheet = parse("{settings}é1 ? ? ? ?\n{before}{unseen}{after} ? ? ? ?") catch _ { continue }
+    expect sheet.cores.map(core => core.name) == ["é1"]
+  }
+}
+
+// Persian, for one, is spelled with a zero-width non-joiner.
+test "a name that isn't repeated may have a character that doesn't show" {
+  for unseen in unseen_chars().filter(c => not c.is_space()) {
+    expect parse("{settings}a{unseen}1 ? ? ? ?\na{unseen}2 ? ? ? ?").cores.size == 2
+  }
+}
+
 test "every mistake is listed, by line" {
   text = """
     latitude = 135
