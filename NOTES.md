@@ -27,8 +27,10 @@
 - A west longitude or declination can be written as -10 or as 350.
 - A time may have seconds. An offset is whole hours, or hours and minutes, and is less than a day.
 - All five settings are required, and they may come anywhere in the sheet. They cover every core.
-- Setting something twice is a mistake. So is naming a core twice, even in another case.
-- A core's name is one word, with no `=`. A comment starts at a word that begins with `#`.
+- Setting something twice is a mistake. So is naming a core twice, even in another case, or with
+  characters that don't show, such as a zero-width or no-break space.
+- A core's name is one word, with no `=`. A comment starts at a word that begins with `#`. It's a
+  mistake if a name doesn't show at all, or if `#` is the first of it that does.
 - A line ends with LF or CR LF. Any other line break inside a comment, such as a lone CR, is a
   mistake, since an editor may show the rest of the comment as a line of its own.
 - A sheet with any mistake gets no report. A core with a gap isn't a mistake: it's neither accepted

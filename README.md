@@ -54,7 +54,8 @@ Each of these holds for every input, in any run that isn't cut short.
   on the settings' lines, and the cores are those on the other lines, in order. A reading is a gap
   only where the sheet has `?`.
 - These proofs stop at single values. Which words are valid angles, times and offsets, and what they
-  stand for, is only tested. So is which unusual line breaks make a comment a mistake.
+  stand for, is only tested. So is which names are valid, which count as the same, and which unusual
+  line breaks make a comment a mistake.
 
 **Judging a core**
 

@@ -1,7 +1,6 @@
 // Reads an orientation sheet, which has a `name = value` line for each of the site's settings and a
 // line for each core.
 import time
-import unicode
 import ./cores { Core, Site }
 import ./sun
 import ./values
@@ -174,8 +173,13 @@ fn Parser.add_core(edit self, line: Int, content: Str) {
     return @add_mistake(line, "expected {columns} (with {gap} for a gap), or setting = value")
   }
 
+  key = values.core_key(name) else {
+    advice = "this line starts with a character that doesn't show, which should be deleted"
+    return @add_mistake(line, advice)
+  }
+
   // A core that's listed twice would count twice in the mean.
-  first_line = @line_by_core_name.get_or_insert(unicode.name_key(name), line)
+  first_line = @line_by_core_name.get_or_insert(key, line)
   if first_line != line {
     @add_mistake(line, "core {name} is already on line {first_line}")
   }

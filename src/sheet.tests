@@ -1,3 +1,4 @@
+import unicode
 import ./angles { Azimuth }
 
 const settings = "latitude = 35\nlongitude = 33\nutc_offset = +3\ndeclination = -2\ntolerance = 3\n"
@@ -175,6 +176,11 @@ fn is_valid_setting(name: Str, value: Str) -> Bool {
   }
 }
 
+fn as_seen(name: Str) -> Text {
+  parts = unicode.split_where(name, c => c.is_space() or unicode.is_default_ignorable(c))
+  unicode.name_key(parts.join(""))
+}
+
 // Returns whether the words are a setting or a core that can be understood.
 fn Understood.add(edit self, words: [Str]) -> Bool {
   line = words.join(" ")
@@ -185,7 +191,8 @@ fn Understood.add(edit self, words: [Str]) -> Bool {
   }
 
   [name, date, clock, shadow, magnetic] = words else return words.is_empty()
-  is_new = @cores.all(core => unicode.name_key(core.name) != unicode.name_key(name))
+  if as_seen(name).is_empty() or as_seen(name).starts_with("#") { return false }
+  is_new = @cores.all(core => as_seen(core.name) != as_seen(name))
   core = Core {
     name,
     date: time.Date.parse(date),

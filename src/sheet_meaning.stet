@@ -83,7 +83,8 @@ spec fn is_valid_value(setting: Setting, value: Str) -> Bool {
 }
 
 spec fn is_valid_core(line: Str) -> Bool {
-  without_comment(line).words().list() is [_, date, clock, shadow, magnetic]
+  without_comment(line).words().list() is [name, date, clock, shadow, magnetic]
+    and values.core_key(name) is not none
     and (date == "?" or time.Date.parse(date) is not none)
     and (clock == "?" or values.time_of_day(clock) is not none)
     and (shadow == "?" or values.dial_reading(shadow) is not none)
@@ -124,23 +125,23 @@ spec fn has_no_setting_twice(lines: [Str]) -> Bool {
 
 spec fn has_no_core_twice(cores: [Core]) -> Bool {
   every at, core in cores {
-    every earlier in cores[..at] {
-      unicode.name_key(core.name) != unicode.name_key(earlier.name)
-    }
+    every earlier in cores[..at] { values.core_key(core.name) != values.core_key(earlier.name) }
   }
 }
 
 // Every core so far is known by its name, as being on one of the lines before this one.
 spec fn Parser.knows_cores_before(self, line: Int) -> Bool {
   every core in @cores {
-    @line_by_core_name.get(unicode.name_key(core.name)) is some(first_line) and first_line < line
+    values.core_key(core.name) is some(key)
+      and @line_by_core_name.get(key) is some(first_line)
+      and first_line < line
   }
 }
 
 // What a core's name is compared by. Returns none for any other line.
 spec fn core_key_on(line: Str) -> Text? {
   if is_core_line(line) and without_comment(line).words().list() is [name, ..] {
-    unicode.name_key(name)
+    values.core_key(name)
   } else {
     none
   }

@@ -1,6 +1,7 @@
 // Reads the values in a sheet. Each function returns none for text that's malformed or out of
 // range.
 import time
+import unicode
 import ./angles { Azimuth, Degrees, Separation }
 import ./sun
 
@@ -50,4 +51,15 @@ pub fn utc_offset(text: Str) -> time.Offset? {
 
   minutes = size.hour * 60 + size.minute
   if is_behind { -minutes } else { minutes }
+}
+
+// Returns what a core's name is compared by, which leaves out its case and the characters that
+// don't show. Returns none if what shows is nothing, or looks like the start of a comment.
+pub fn core_key(name: Str) -> Text? {
+  var visible = ""
+  for c in name.chars {
+    if not c.is_space() and not unicode.is_default_ignorable(c) { visible.push_char(c) }
+  }
+
+  if visible.is_empty() or visible.starts_with("#") { none } else { unicode.name_key(visible) }
 }
