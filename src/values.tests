@@ -24,6 +24,12 @@ test "a tolerance is never rounded up" {
   expect tolerance(each("-0.001", "180.001", "inf")) is none
 }
 
+test "a number with many digits is rounded only once" {
+  expect tolerance("2.99999999999999999999") == 2.99
+  expect dial_reading("1.00499999999999999999") == 1
+  expect dial_reading("360.00000000000000000001") is none
+}
+
 test "an angle reads back as it's printed" (azimuth: Azimuth, separation: Separation) {
   expect dial_reading("{azimuth}") == azimuth
   expect declination("{azimuth}") == azimuth
