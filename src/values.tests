@@ -87,21 +87,51 @@ fn ten_thousandths(text: Str) -> Int? {
 }
 
 test "a short text is read as an angle exactly when it's a plain number in range" {
-  for text in spellings("0359.+-e", 5) {
-    exact = ten_thousandths(text) else {
-      expect dial_reading(text) is none and declination(text) is none and tolerance(text) is none
-      expect latitude(text) is none and longitude(text) is none
-      continue
-    }
+  for text in spellings("0359.+-e", 5) { expect_plain_number(text) }
+}
 
-    rounded = (exact.sign() * ((exact.abs() + 50) / 100)).floor_mod(36_000)
-    degrees = F64(exact) / 10_000.0
-    expect dial_reading(text)?.units == within(exact, 0, 360, rounded)
-    expect declination(text)?.units == within(exact, -180, 360, rounded)
-    expect tolerance(text)?.units == within(exact, 0, 180, exact / 100)
-    expect latitude(text) == within(exact, -90, 90, degrees)
-    expect longitude(text) == within(exact, -180, 360, degrees)
+fn expect_plain_number(text: Str) {
+  exact = ten_thousandths(text) else {
+    expect dial_reading(text) is none and declination(text) is none and tolerance(text) is none
+    expect latitude(text) is none and longitude(text) is none
+    return
   }
+
+  rounded = (exact.sign() * ((exact.abs() + 50) / 100)).floor_mod(36_000)
+  degrees = F64(exact) / 10_000.0
+  expect dial_reading(text)?.units == within(exact, 0, 360, rounded)
+  expect declination(text)?.units == within(exact, -180, 360, rounded)
+  expect tolerance(text)?.units == within(exact, 0, 180, exact / 100)
+  expect latitude(text) == within(exact, -90, 90, degrees)
+  expect longitude(text) == within(exact, -180, 360, degrees)
+}
+
+type Digit = Int where 0 <= it <= 9
+type RunLength = Int where 0 <= it <= 40
+
+// Rounding and ranges turn on multiples of 0.005, so all of the numbers that lie strictly between
+// two thousandths mean the same.
+test "a long number is read like a short one between the same thousandths" (
+  filler: Digit,
+  length: RunLength,
+) {
+  start = each("", "-", "+", "0".repeat(30)) + each("0", "2", "90", "180", "359", "360")
+  for thousandths in ["000", "004", "005", "999"] {
+    short = "{start}.{thousandths}"
+    expect_plain_number(short)
+    expect_plain_number("{short}5")
+    expect_same_reading("{short}{"{filler}".repeat(length)}1", "{short}5")
+    expect_same_reading("{short}{"0".repeat(length)}", short)
+    for typo in ["-", ".", "e0"] { expect_same_reading("{short}{"0".repeat(length)}{typo}", "") }
+  }
+}
+
+fn expect_same_reading(long: Str, short: Str) {
+  expect dial_reading(long) == dial_reading(short)
+  expect declination(long) == declination(short)
+  expect tolerance(long) == tolerance(short)
+  expect (latitude(long) is none) == (latitude(short) is none)
+  expect (longitude(long) is none) == (longitude(short) is none)
 }
 
 fn within<T: Plain>(exact: Int, low: Int, high: Int, value: T) -> T? {
