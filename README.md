@@ -99,7 +99,8 @@ Each of these holds for every input, in any run that isn't cut short.
 - The sun's position, against two published examples, and to 0.01 degrees of sky against the
   Astronomical Almanac's formulas from 1950 to 2050.
 - The circular mean, against a plain model.
-- Reading single values, on examples and on every short spelling from a few characters.
+- Reading single values, on examples, on every short spelling from a few characters, and on long
+  numbers at the edges of ranges and roundings.
 - The wording of mistakes and how their line numbers are printed. That a good line isn't listed
   along with the bad ones is tested against a plain reader, on sheets that are damaged anywhere.
 - The report's headings, counts and warnings, and the degrees east or west.

@@ -5,34 +5,50 @@ import unicode
 import ./angles { Azimuth, Degrees, Separation }
 import ./sun
 
+// Three exact places, and a fourth that says whether anything but zeros came after them. That's all
+// that a range or a rounding to hundredths depends on.
+type Number = Decimal(4)
+
 // Exponents are refused, so that "12e1" is taken for a typo and not for 120.
-fn number(text: Str) -> F64? {
+fn number_within(text: Str, low: Number, high: Number) -> Number? {
   if not text.bytes.all(byte => byte is '0'..='9' | '.' | '+' | '-') { return none }
+  end = min(text.find_or_end('.') + 4, text.size)
+  (exact, finer) = (text[..end], text.bytes[end..])
+  if not finer.all(byte => byte.is_digit()) { return none }
+
+  number = try Number.read(if finer.all(byte => byte == '0') { Text(exact) } else { exact + "1" })
+  if low <= number <= high { number } else { none }
+}
+
+fn angle_within(text: Str, low: Number, high: Number, rounding: Round) -> Degrees? {
+  Degrees.from_decimal(try number_within(text, low, high), rounding)
+}
+
+// A place keeps all the digits that a float can hold.
+fn coordinate_within(text: Str, low: Number, high: Number) -> F64? {
+  _ = try number_within(text, low, high)
   text.to_float()
 }
 
-fn angle_within(text: Str, low: F64, high: F64, rounding: Round) -> Degrees? {
-  degrees = try number(text)
-  if low <= degrees <= high { Degrees.from_float(degrees, rounding) } else { none }
+pub fn latitude(text: Str) -> sun.Latitude? {
+  sun.Latitude.of(try coordinate_within(text, -90, 90))
 }
 
-pub fn latitude(text: Str) -> sun.Latitude? { sun.Latitude.of(try number(text)) }
-
-pub fn longitude(text: Str) -> sun.Longitude? { sun.Longitude.of(try number(text)) }
+pub fn longitude(text: Str) -> sun.Longitude? {
+  sun.Longitude.of(try coordinate_within(text, -180, 360))
+}
 
 // Many dials mark north as 360.
 pub fn dial_reading(text: Str) -> Azimuth? {
-  angles.normalize(try angle_within(text, 0.0, 360.0, :half_up))
+  angles.normalize(try angle_within(text, 0, 360, :half_up))
 }
 
 pub fn declination(text: Str) -> Azimuth? {
-  angles.normalize(try angle_within(text, -180.0, 360.0, :half_up))
+  angles.normalize(try angle_within(text, -180, 360, :half_up))
 }
 
 // Rounding down never admits a disagreement that's above what was written.
-pub fn tolerance(text: Str) -> Separation? {
-  Separation.of(try angle_within(text, 0.0, 180.0, :down))
-}
+pub fn tolerance(text: Str) -> Separation? { Separation.of(try angle_within(text, 0, 180, :down)) }
 
 // Reads H:MM or H:MM:SS, where the hour may have two digits.
 pub fn time_of_day(text: Str) -> time.TimeOfDay? {
