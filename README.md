@@ -80,6 +80,8 @@ Each of these holds for every input, in any run that isn't cut short.
   name, azimuths, disagreement and verdict. It ends with the mean, if there is one.
 - A run that checks a sheet exits with 0 exactly when the report was printed, there's a core, and
   all are accepted. It exits with 1 after any other report, and otherwise with 2.
+- If the sheet can't be read or saved, or the report can't be printed, there's a message. Its wording
+  is only tested.
 
 **Editing**
 
@@ -88,6 +90,7 @@ Each of these holds for every input, in any run that isn't cut short.
   in the instant between that check and the save can still be overwritten.
 - If the editor exits with 0 and hands back a changed text, that's saved to the sheet, saved to
   another file or printed on standard error.
+- A changed text with no U+FFFD is always offered to the sheet. Which others are is only tested.
 - Before the save starts, the tool tries to put a spare copy of the edit in another file. That's only
   removed once the sheet has the edit.
 - What's checked is the text that the editor handed back, and only after it has been saved to the

@@ -44,6 +44,13 @@ pub fn edit_sheet(path: Path) -> Text {
     }
   }
 
+  // Only a replacement character keeps a change from being offered to the sheet.
+  claim after user.any_editor(given, _, _) returned outcome {
+    if outcome is :saved(text) and text != given and not text.contains(replacement) {
+      file_changes.Snapshot.replace_if_unchanged(_, path, text.bytes) called
+    }
+  }
+
   // A save may hang or be killed, so the edit is put somewhere else first, if it can be.
   claim before file_changes.Snapshot.replace_if_unchanged(_, _, contents) {
     io.save_private(_, contents) called

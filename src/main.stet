@@ -28,6 +28,8 @@ claim never uses files except [files.read, editing.edit_sheet]
 
 fn main() -> u8 {
   claim run called or cli.read failed _
+  claim before run(given) { last cli.read<Options> returned parsed and parsed == given }
+  claim after run(_) failed _ { complain called }
   claim if check returned :all_accepted { result == 0 }
   claim if check returned :needs_work { result == 1 }
   claim if check returned :no_report or run failed _ { result == 2 }
@@ -114,7 +116,7 @@ fn mistake_text(path: Path, mistake: sheet.Mistake) -> Text {
 
 // Prints one line on standard error, with any control characters escaped.
 fn complain(message: Str) {
-  claim Log.line.calls.size == 1
+  claim Log.line.calls.size == 1 and Log.line(system.unquoted_line(message)) called
 
   Log.line(system.unquoted_line(message))
 }
