@@ -9,6 +9,17 @@
   tolerance, so such a core is judged like any other, and can enter the mean. Its row has a warning.
 - **Is a declination an azimuth?** It's treated as one, so the mean is printed from 0 up to 360, and
   then as degrees east or west: `356.50 (3.50 W)`.
+- **Must an editor that doesn't save UTF-8 lose nothing?** `user.any_editor` turns each character
+  that it can't read into U+FFFD and removes its file, so rule 6 doesn't hold for those characters.
+  If one is retyped over a U+FFFD in that editor, the word looks unchanged, and there's no message.
+  Starting the editor without `user` would keep every byte, but the tool would have to handle Ctrl-C
+  and the terminal itself.
+- **Should an emptied sheet be saved?** It is, like any edit, and the old text isn't kept. So an
+  editor that empties its copy on a full disk, and still exits with 0, wipes the sheet. The
+  alternatives are to take an empty edit as canceling, as git does, or to keep a backup.
+- **Should an unlikely year or name be a mistake?** A year such as 0194 is judged with no warning,
+  though the sun is only tested from 1950 to 2050. A name can be any length, and every row is padded
+  to the longest, so one of 50,000 letters among 10,000 cores takes 1 GB.
 
 ## Rules that must always hold
 1. Every azimuth that I'm shown is at least 0 and less than 360, even after rounding.
@@ -23,7 +34,8 @@
 ## Other rules
 - Azimuths are worked in hundredths of a degree, so the verdict follows from the printed numbers.
   Finer readings are rounded to the nearest hundredth, and a finer tolerance is rounded down.
-- A dial reading is from 0 to 360, where 360 is north. Anything else is a mistake, and isn't wrapped.
+- A dial reading is from 0 to 360, where 360 is north. Anything else is a mistake, and isn't
+  wrapped.
 - A west longitude or declination can be written as -10 or as 350.
 - A time may have seconds. An offset is whole hours, or hours and minutes, and is less than a day.
 - All five settings are required, and they may come anywhere in the sheet. They cover every core.
@@ -44,9 +56,10 @@
   nothing myself.
 - If the editor fails after saving, or the sheet can't be saved, the edit is left in the temporary
   folder, and the message names the file. If that can't be written, it's printed on standard error.
-- If the tool is killed while the editor is open or the sheet is being saved, there's no message, but
-  what I saved is in the temporary folder, as `tmp-*-draft.txt` or `orient-*.txt`. It's in neither
-  for an instant after the editor closes.
+- If the tool is killed while the editor is open or the sheet is being saved, there's no message,
+  but what I saved is in the temporary folder, as `tmp-*-draft.txt` or `orient-*.txt`. It's in
+  neither for an instant after the editor closes.
 - A sheet has to be UTF-8. One that isn't is refused before the editor opens. An edit that isn't
   is left in the temporary folder, with U+FFFD for each character that couldn't be read, and the
-  sheet stays as it was. So is an edit that adds or changes a word with a U+FFFD of its own.
+  sheet stays as it was. So is an edit that adds or changes a word with a U+FFFD of its own. UTF-16
+  with no byte-order mark can pass for UTF-8, and is then saved as it is and has mistakes.

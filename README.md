@@ -80,8 +80,8 @@ Each of these holds for every input, in any run that isn't cut short.
   name, azimuths, disagreement and verdict. It ends with the mean, if there is one.
 - A run that checks a sheet exits with 0 exactly when the report was printed, there's a core, and
   all are accepted. It exits with 1 after any other report, and otherwise with 2.
-- If the sheet can't be read or saved, or the report can't be printed, there's a message. Its wording
-  is only tested.
+- If the sheet can't be read or saved, or the report can't be printed, there's a message. Its
+  wording is only tested.
 
 **Editing**
 
@@ -91,8 +91,8 @@ Each of these holds for every input, in any run that isn't cut short.
 - If the editor exits with 0 and hands back a changed text, that's saved to the sheet, saved to
   another file or printed on standard error.
 - A changed text with no U+FFFD is always offered to the sheet. Which others are is only tested.
-- Before the save starts, the tool tries to put a spare copy of the edit in another file. That's only
-  removed once the sheet has the edit.
+- Before the save starts, the tool tries to put a spare copy of the edit in another file. That's
+  only removed once the sheet has the edit.
 - What's checked is the text that the editor handed back, and only after it has been saved to the
   sheet, or the sheet has been read again and found to hold it.
 - With `--no-edit`, no file is written.
@@ -109,7 +109,7 @@ Each of these holds for every input, in any run that isn't cut short.
 - The report's headings, counts and warnings, and the degrees east or west.
 - That an editor that fails or is killed leaves its draft, that the message says where an edit was
   kept, and that an edit that isn't UTF-8 leaves the sheet alone. The characters that weren't UTF-8
-  are lost, even from the copy that's kept.
+  are lost, even from the copy that's kept, and one that's typed over a U+FFFD goes unnoticed.
 - That a second person editing, a full disk and a save that hangs lose no edit, and that a power cut
   leaves the old sheet or the new one.
 

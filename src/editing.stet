@@ -12,7 +12,7 @@ const template: [u8] = embed "template.txt"
 // Stands for a character that couldn't be read.
 const replacement = "\u{fffd}"
 
-// The edit didn't reach the sheet, for this reason.
+// The sheet doesn't hold what was in the editor, for this reason.
 pub data NotSaved { message: Text }
 
 // Returns the sheet's new text. It's saved whatever mistakes it has, so that no work is lost.
@@ -70,6 +70,7 @@ pub fn edit_sheet(path: Path) -> Text {
     }
   }
 
+  // No other file is written.
   claim before rescue(file, _) { last spare_path returned spare and file == spare }
   claim never uses files except [files.read, user.any_editor, save, rescue]
 
@@ -139,7 +140,6 @@ fn save(path: Path, opened: file_changes.Snapshot, edited: Str) {
   io.save_private(spare, edited) catch _ {}  // The sheet's own disk may still have room.
   opened.replace_if_unchanged(path, edited) catch e {
     why: Text = if e.reason is :changed { changed_meanwhile(path) } else { "couldn't save {e}" }
-
     fail NotSaved { message: "{why}. {rescue(spare, edited)}" }
   }
 
