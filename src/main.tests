@@ -182,6 +182,17 @@ test "an edit is saved even if it has mistakes, and such a sheet can be opened a
   })
 }
 
+test "an emptied edit doesn't wipe the sheet" with scenarios {
+  with_editor(() => {
+    write_file("site", good_sheet)
+    result = edit_by_typing(":%d")
+    expect read_file("site") == good_sheet
+
+    stderr = "orient: the edit was empty, so site wasn't changed\n"
+    expect result == CommandResult { exit_code: 2, stderr }
+  })
+}
+
 test "an editor that fails leaves the sheet alone, and its draft is kept" with scenarios {
   with_editor(() => {
     message = "orient: the editor exited with 1, so the sheet wasn't changed"

@@ -47,5 +47,13 @@ expect_text err 'ended by signal 9'
 expect_text "$(sed 's/.*Your edit is in //' err)" '# typed before the crash'
 cmp edited site.txt
 
+# An editor that empties its copy cancels the edit, and leaves nothing behind.
+mkdir drafts
+expect_exit 2 env TMPDIR="$PWD/drafts" VISUAL='truncate -s0' "$PROGRAM" site.txt
+cmp edited site.txt
+expect_text err 'the edit was empty'
+test ! -s out
+rmdir drafts
+
 expect_exit 0 "$PROGRAM" --help
 expect_text out usage
