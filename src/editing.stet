@@ -33,6 +33,18 @@ pub fn edit_sheet(path: Path) -> Text {
     target == path and last file_changes.snapshot returned seen and seen.bytes == expected.bytes
   }
 
+  // No sheet is ever wiped, or created with nothing in it.
+  claim before file_changes.Snapshot.replace_if_unchanged(_, _, contents) {
+    contents.utf8() is some(text) and not text.is_blank()
+  }
+
+  // Emptying the text cancels the edit, and no file is written.
+  claim after user.any_editor(given, _, _) returned outcome {
+    if outcome is :saved(text) and text != given and text.is_blank() {
+      fails and save never called and rescue never called
+    }
+  }
+
   // Whatever the editor changed either reaches the sheet or is rescued.
   claim after user.any_editor(given, _, _) returned outcome {
     if outcome is :saved(text) and text != given {

@@ -193,6 +193,44 @@ test "an emptied edit doesn't wipe the sheet" with scenarios {
   })
 }
 
+table Blank       | text: Str {
+  space           | " "
+  tab             | "\t"
+  line_feed       | "\n"
+  carriage_return | "\r"
+  vertical_tab    | "\u{b}"
+  no_break_space  | "\u{a0}"
+  wide_space      | "\u{3000}"
+  zero_width      | "\u{200b}"
+  byte_order_mark | "\u{feff}"
+}
+
+test "an edit is canceled exactly when it changes the text and leaves it blank" (
+  blanks: List<Blank>,
+  at: u8,
+) with scenarios {
+  sheet = each<Text?>(none, "", "\n", good_sheet)
+  left = each("", "#")
+  var parts = blanks.map(blank => blank.text)
+  parts.insert(Int(at) % (parts.size + 1), left)
+  edited = parts.join("")
+
+  with_editor(() => {
+    if sheet is some(text) { write_file("site", text) } else { scenarios.remove_file("site") }
+    result = edit_by_typing(":%d{edited}")
+    expect result.exit_code == 2 and result.stdout == ""
+    expect temporary_files().is_empty()
+    if left == "" and sheet != edited {
+      expect read_file("site") == sheet
+      effect = if sheet is none { "created" } else { "changed" }
+      expect result.stderr == "orient: the edit was empty, so site wasn't {effect}\n"
+    } else {
+      expect read_file("site") == edited
+      expect result.stderr.contains("latitude is missing")
+    }
+  })
+}
+
 test "an editor that fails leaves the sheet alone, and its draft is kept" with scenarios {
   with_editor(() => {
     message = "orient: the editor exited with 1, so the sheet wasn't changed"
