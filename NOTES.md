@@ -14,9 +14,6 @@
   If one is retyped over a U+FFFD in that editor, the word looks unchanged, and there's no message.
   Starting the editor without `user` would keep every byte, but the tool would have to handle Ctrl-C
   and the terminal itself.
-- **Should an emptied sheet be saved?** It is, like any edit, and the old text isn't kept. So an
-  editor that empties its copy on a full disk, and still exits with 0, wipes the sheet. The
-  alternatives are to take an empty edit as canceling, as git does, or to keep a backup.
 - **Should an unlikely year or name be a mistake?** A year such as 0194 is judged with no warning,
   though the sun is only tested from 1950 to 2050. A name can be any length, and every row is padded
   to the longest, so one of 50,000 letters among 10,000 cores takes 1 GB.
@@ -28,8 +25,9 @@
 4. Only accepted cores enter the mean declination.
 5. The sun is placed by universal time, so the zone that my watch was set to makes no difference.
 6. What I save in the editor isn't lost, even if it has mistakes, and doesn't overwrite a change
-   that someone else made meanwhile.
+   that someone else made meanwhile. An empty edit is the exception, and no copy of it is kept.
 7. A line that can't be understood is pointed out to me, and never skipped or guessed at.
+8. Emptying the text in my editor never changes or creates a sheet.
 
 ## Other rules
 - Azimuths are worked in hundredths of a degree, so the verdict follows from the printed numbers.
@@ -52,10 +50,14 @@
 - A row has a warning if the sun was more than 1 degree below the horizon, or more than 85 above it.
 - The editor works on a copy, and the sheet is replaced when the editor exits with 0. A sheet that
   wasn't changed isn't rewritten, and a template that wasn't changed creates nothing.
+- An edit is empty if it changes the text and leaves only white space or a byte-order mark. As on a
+  blank line, no-break and zero-width spaces count as white space. A lone comment isn't empty.
+- An empty sheet that's left unchanged, or checked with `--no-edit`, has its missing settings listed.
 - A sheet that something else changed while the editor was open gets no report, even if I changed
   nothing myself.
 - If the editor fails after saving, or the sheet can't be saved, the edit is left in the temporary
   folder, and the message names the file. If that can't be written, it's printed on standard error.
+  An editor that fails leaves its draft even if it emptied it.
 - If the tool is killed while the editor is open or the sheet is being saved, there's no message,
   but what I saved is in the temporary folder, as `tmp-*-draft.txt` or `orient-*.txt`. It's in
   neither for an instant after the editor closes.

@@ -9,7 +9,8 @@ local declination of the rest.
     ./orient site.txt                         # edits with $VISUAL or $EDITOR, and then checks
     ./orient --no-edit examples/rainier.txt   # only checks
 
-A sheet that doesn't exist yet starts from a template. The last command prints:
+A sheet that doesn't exist yet starts from a template. Emptying the text cancels the edit, and leaves
+the sheet as it was. The last command prints:
 
     core       sun    true  mag+dec  disagreement  result
     RA04-1  102.12   45.62    45.80          0.18  accepted
@@ -24,7 +25,7 @@ A sheet that doesn't exist yet starts from a template. The last command prints:
 
 It exits with 0 if every core is accepted, and with 1 if any is rejected or incomplete, or there are
 none. It exits with 2 if the sheet has mistakes, which it lists by line, or can't be read or saved,
-or if the report can't be printed.
+or if the edit was empty or the report can't be printed.
 
 ## The sheet
 
@@ -88,9 +89,11 @@ Each of these holds for every input, in any run that isn't cut short.
 - What's written to the sheet is exactly what the editor handed back, and the save is conditional on
   the sheet still being as it was when the editor opened. A program other than this one that writes
   in the instant between that check and the save can still be overwritten.
-- If the editor exits with 0 and hands back a changed text, that's saved to the sheet, saved to
+- A sheet is never replaced by, or created with, nothing but white space or a byte-order mark. If
+  the editor exits with 0 and has changed the text to that, no file is written and there's no report.
+- If it exits with 0 and hands back any other changed text, that's saved to the sheet, saved to
   another file or printed on standard error.
-- A changed text with no U+FFFD is always offered to the sheet. Which others are is only tested.
+- Such a text is always offered to the sheet if it has no U+FFFD. Which others are is only tested.
 - Before the save starts, the tool tries to put a spare copy of the edit in another file. That's
   only removed once the sheet has the edit.
 - What's checked is the text that the editor handed back, and only after it has been saved to the

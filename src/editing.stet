@@ -15,7 +15,8 @@ const replacement = "\u{fffd}"
 // The sheet doesn't hold what was in the editor, for this reason.
 pub data NotSaved { message: Text }
 
-// Returns the sheet's new text. It's saved whatever mistakes it has, so that no work is lost.
+// Returns the sheet's new text. It's saved whatever mistakes it has, so that no work is lost,
+// unless it was emptied.
 pub fn edit_sheet(path: Path) -> Text {
   // The sheet is only ever replaced by what the editor saved.
   claim before file_changes.Snapshot.replace_if_unchanged(_, _, contents) {
@@ -45,9 +46,9 @@ pub fn edit_sheet(path: Path) -> Text {
     }
   }
 
-  // Whatever the editor changed either reaches the sheet or is rescued.
+  // Any other change either reaches the sheet or is rescued.
   claim after user.any_editor(given, _, _) returned outcome {
-    if outcome is :saved(text) and text != given {
+    if outcome is :saved(text) and text != given and not text.is_blank() {
       if succeeds {
         file_changes.Snapshot.replace_if_unchanged(_, _, text.bytes) returned _
       } else {
@@ -56,9 +57,12 @@ pub fn edit_sheet(path: Path) -> Text {
     }
   }
 
-  // Only a replacement character keeps a change from being offered to the sheet.
+  // Only a replacement character keeps such a change from being offered to the sheet.
   claim after user.any_editor(given, _, _) returned outcome {
-    if outcome is :saved(text) and text != given and not text.contains(replacement) {
+    if outcome is :saved(text)
+        and text != given
+        and not text.is_blank()
+        and not text.contains(replacement) {
       file_changes.Snapshot.replace_if_unchanged(_, path, text.bytes) called
     }
   }
@@ -90,6 +94,11 @@ pub fn edit_sheet(path: Path) -> Text {
   bytes: [u8] = if opened.bytes is some(existing) { existing } else { template }
   original = bytes.utf8() else fail io.error(path, :not_utf8)
   edited = run_editor(original)
+  if edited != original and edited.is_blank() {
+    effect = if opened.bytes is none { "created" } else { "changed" }
+    fail NotSaved { message: "the edit was empty, so {path} wasn't {effect}" }
+  }
+
   if is_garbled(original, edited) {
     why = "the editor didn't save UTF-8, or a new word has U+FFFD, so {path} wasn't changed"
     loss = "Characters that weren't UTF-8 are lost"

@@ -243,6 +243,25 @@ test "an editor that fails leaves the sheet alone, and its draft is kept" with s
   })
 }
 
+test "an editor that empties the text and then fails is reported as having failed" with scenarios {
+  with_editor(() => {
+    result = edit_by_typing(":%d:cq")
+    expect result.exit_code == 2 and result.stderr.starts_with("orient: the editor exited with 1")
+    expect read_file("site") == settings
+  })
+}
+
+test "an empty sheet that's only checked has its missing settings listed" with scenarios {
+  with_tool(() => {
+    result = check_sheet("")
+    expect result.exit_code == 2 and result.stdout == ""
+    expect result.stderr.lines().map(line => Text(line.cut_text(" is missing").0)) == [
+      "site: latitude", "site: longitude", "site: utc_offset", "site: declination",
+      "site: tolerance",
+    ]
+  })
+}
+
 // Returns what's in the file that a message names.
 fn kept_edit(stderr: Str) -> Text? {
   read_file((try stderr.cut_text("Your edit is in ").1).trim())
