@@ -67,6 +67,55 @@ test "a sheet with mistakes gets no report" with scenarios {
   })
 }
 
+test "a mistyped year is pointed out, even if the core has a gap" with scenarios {
+  with_tool(() => {
+    (date, clock) = each([("0226-07-14", "9:42"), ("1899-12-31", "?")])
+    stderr = "site:7: the date is \"{date}\", but should be YYYY-MM-DD, from 1900 to 2099\n"
+    expect check_sheet("{good_sheet}b {date} {clock} 123.5 31")
+      == CommandResult { exit_code: 2, stderr }
+  })
+}
+
+fn settings_at(latitude: Str, longitude: Str, utc_offset: Str, declination: Str) -> Text {
+  place = "latitude = {latitude}\nlongitude = {longitude}\n"
+  "{place}utc_offset = {utc_offset}\ndeclination = {declination}\ntolerance = 3\n"
+}
+
+// In universal time, these cores were drilled in 2099, 1899 and 2100.
+test "it's the year as written that has to be from 1900 to 2099" with scenarios {
+  with_tool(() => {
+    ahead = settings_at("-77.52", "161.85", "13", "150")
+    too_late = check_sheet(ahead + "DV-1 2100-01-01 00:30 100 140\n")
+    expect too_late.exit_code == 2 and too_late.stdout == ""
+    expect too_late.stderr.contains("1900 to 2099")
+
+    first_day = """
+      core     sun    true  mag+dec  disagreement  result
+      DV-1  204.74  124.74   124.34          0.40  accepted
+
+      Cores: 1 accepted, 0 rejected, 0 incomplete (tolerance 3.00)
+      Declination on the sheet: 150.00 (150.00 E)
+      Mean local declination: 150.40 (150.40 E)
+
+      """
+    expect check_sheet(ahead + "DV-1 1900-01-01 00:30 100 334.34\n")
+      == CommandResult { stdout: first_day }
+
+    behind = settings_at("-79.5", "-83.5", "-3", "42")
+    last_day = """
+      core     sun   true  mag+dec  disagreement  result
+      EM-1  224.18  84.18    84.93          0.75  accepted
+
+      Cores: 1 accepted, 0 rejected, 0 incomplete (tolerance 3.00)
+      Declination on the sheet: 42.00 (42.00 E)
+      Mean local declination: 41.25 (41.25 E)
+
+      """
+    expect check_sheet(behind + "EM-1 2099-12-31 23:30 40 42.93\n")
+      == CommandResult { stdout: last_day }
+  })
+}
+
 test "a sheet that can't be read" with scenarios {
   with_tool(() => {
     expect run_command("--no-edit site")
