@@ -10,10 +10,13 @@ pub data Site {
   tolerance: Separation,
 }
 
+// A date as it's written on the sheet, whatever it is in universal time. Any other year is a typo.
+pub type FieldDate = time.Date where 1900 <= it.year <= 2099
+
 // What was recorded in the field. Any reading may be a gap that hasn't been filled yet.
 pub data Core {
   name: Text,
-  date: time.Date?,
+  date: FieldDate?,
   time: time.TimeOfDay?,
   shadow_angle: Azimuth?,  // clockwise from the shadow to the core
   magnetic: Azimuth?,

@@ -117,6 +117,32 @@ test "a line with a column too few or too many isn't guessed at" {
   expect mistakes_in(settings + line) is [only] and only.starts_with("6: expected a core's name")
 }
 
+// Counts the days by itself, so that it doesn't rely on the calendar that the parser uses.
+fn is_day_from_1900_to_2099(year: Int, month: Int, day: Int) -> Bool {
+  february = if year % 4 == 0 and year != 1900 { 29 } else { 28 }
+  lengths = [31, february, 31, 30, 31, 30, 31, 31, 30, 31, 30, 31]
+  1900 <= year <= 2099 and 1 <= month <= 12 and 1 <= day <= lengths[month - 1]
+}
+
+fn expect_date_reading(year: Int, month: Int, day: Int) {
+  date = "{year.zero_pad(4)}-{month.zero_pad(2)}-{day.zero_pad(2)}"
+  text = "{settings}a {date} ? ? ?"
+  if is_day_from_1900_to_2099(year, month, day) {
+    expect cell(parse(text).cores[0].date) == date
+  } else {
+    expect mistakes_in(text) is [only] and only.starts_with("6: the date is \"{date}\"")
+  }
+}
+
+test "a date is taken exactly when it's a real day from 1900 to 2099" {
+  for year in 0..=9999 { expect_date_reading(year, 7, 14) }
+  for year in 1899..=2100 {
+    for month in 0..=13 {
+      for day in 0..=32 { expect_date_reading(year, month, day) }
+    }
+  }
+}
+
 data Readings {
   date: time.Date?,
   time: time.TimeOfDay?,
