@@ -14,9 +14,8 @@
   If one is retyped over a U+FFFD in that editor, the word looks unchanged, and there's no message.
   Starting the editor without `user` would keep every byte, but the tool would have to handle Ctrl-C
   and the terminal itself.
-- **Should an unlikely year or name be a mistake?** A year such as 0194 is judged with no warning,
-  though the sun is only tested from 1950 to 2050. A name can be any length, and every row is padded
-  to the longest, so one of 50,000 letters among 10,000 cores takes 1 GB.
+- **Should an unlikely name be a mistake?** A name can be any length, and every row is padded to the
+  longest, so one of 50,000 letters among 10,000 cores takes 1 GB.
 
 ## Rules that must always hold
 1. Every azimuth that I'm shown is at least 0 and less than 360, even after rounding.
@@ -28,6 +27,8 @@
    that someone else made meanwhile. An empty edit is the exception, and no copy of it is kept.
 7. A line that can't be understood is pointed out to me, and never skipped or guessed at.
 8. Emptying the text in my editor never changes or creates a sheet.
+9. No core is ever judged by a date outside 1900 to 2099, and every real date inside those years is
+   taken. It's the date as written that counts, and not the date in universal time.
 
 ## Other rules
 - Azimuths are worked in hundredths of a degree, so the verdict follows from the printed numbers.
@@ -35,6 +36,8 @@
 - A dial reading is from 0 to 360, where 360 is north. Anything else is a mistake, and isn't
   wrapped.
 - A west longitude or declination can be written as -10 or as 350.
+- A date outside 1900 to 2099 is a mistake on its line, even if the core has a gap. The message for
+  any bad date gives those years.
 - A time may have seconds. An offset is whole hours, or hours and minutes, and is less than a day.
 - All five settings are required, and they may come anywhere in the sheet. They cover every core.
 - Setting something twice is a mistake. So is naming a core twice, even in another case, or with

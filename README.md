@@ -39,9 +39,9 @@ or if the edit was empty or the report can't be printed.
     RA04-1  2026-07-14  9:42   123.5   31
     RA04-4  2026-07-14  ?      95.5    20.5
 
-Angles are in decimal degrees, times are on the 24-hour clock, and `?` is a gap. The shadow angle
-runs clockwise from the shadow to the core's direction, so the true azimuth is the sun's azimuth,
-plus 180, plus the shadow angle.
+Angles are in decimal degrees, dates are from 1900 to 2099, times are on the 24-hour clock, and `?`
+is a gap. The shadow angle runs clockwise from the shadow to the core's direction, so the true
+azimuth is the sun's azimuth, plus 180, plus the shadow angle.
 
 ## What's proved
 
@@ -54,9 +54,11 @@ Each of these holds for every input, in any run that isn't cut short.
 - A sheet that gets a report has each setting once and no core's name twice. The site has the values
   on the settings' lines, and the cores are those on the other lines, in order. A reading is a gap
   only where the sheet has `?`.
-- These proofs stop at single values. Which words are valid angles, times and offsets, and what they
-  stand for, is only tested. So is which names are valid, which count as the same, and which unusual
-  line breaks make a comment a mistake.
+- No core has a date outside 1900 to 2099. A date is valid exactly when the standard library reads it
+  as one in those years, and the core gets that date. That it reads every real day is only tested.
+- Otherwise these proofs stop at single values. Which words are valid angles, times and offsets, and
+  what they stand for, is only tested. So is which names are valid, which count as the same, and
+  which unusual line breaks make a comment a mistake.
 
 **Judging a core**
 
@@ -64,7 +66,8 @@ Each of these holds for every input, in any run that isn't cut short.
 - A disagreement is the smaller angle between two azimuths, and never above 180.
 - A core's sun is worked out from the site's place and offset, and that core's date and time.
   Universal time is the watch's time minus its offset, and writing the same instant in another zone
-  changes no azimuth and no verdict. Where the sun is at that instant is only tested.
+  changes no azimuth and no verdict, so long as its date is still from 1900 to 2099. Where the sun
+  is at that instant is only tested.
 - The true azimuth is the sun's, plus 180, plus the shadow angle. It's compared with the magnetic
   reading plus the site's declination.
 - Every core without a gap is judged, and is accepted exactly when the disagreement between those

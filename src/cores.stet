@@ -115,6 +115,7 @@ pub fn assess(site: Site, core: Core) -> Finding {
 // Writing a core's time in another zone, with that zone's offset, changes nothing that's worked
 // out.
 pub proof fn zone_changes_no_finding(site: Site, core: Core, other: sun.LocalTime) {
+  require FieldDate.of(other.date) is not none
   require core.date is some(date)
     and core.time is some(clock)
     and date.at(clock).micros() - other.date.at(other.time).micros()

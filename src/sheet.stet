@@ -1,6 +1,5 @@
 // Reads an orientation sheet, which has a `name = value` line for each of the site's settings and a
 // line for each core.
-import time
 import ./cores { Core, Site }
 import ./sun
 import ./values
@@ -80,7 +79,9 @@ pub fn parse(text: Str) -> Sheet {
     parser.add_line(index + 1, line)
   }
 
-  if parser.site() is some(site) and parser.mistakes.is_empty() {
+  found_site = parser.site()
+  prove every at, line in lines { is_understood(line) or points_out(parser.mistakes, at + 1) }
+  if found_site is some(site) and parser.mistakes.is_empty() {
     return Sheet { site, cores: take parser.cores }
   }
 
@@ -186,7 +187,7 @@ fn Parser.add_core(edit self, line: Int, content: Str) {
 
   core = Core {
     name,
-    date: @reading(line, date, "the date", "YYYY-MM-DD", text => time.Date.parse(text)),
+    date: @reading(line, date, "the date", "YYYY-MM-DD, from 1900 to 2099", values.date),
     time: @reading(line, clock, "the time", "HH:MM or HH:MM:SS", values.time_of_day),
     shadow_angle: @reading(
       line,

@@ -1,5 +1,7 @@
+import time
 import unicode
 import ./angles { Azimuth }
+import ./cores { FieldDate }
 
 const settings = "latitude = 35\nlongitude = 33\nutc_offset = +3\ndeclination = -2\ntolerance = 3\n"
 const core_line = "a 1994-05-23 16:09 68 150"
@@ -100,7 +102,7 @@ test "every mistake is listed, by line" {
   expect mistakes_in(text) == [
     "0: tolerance is missing, and should be degrees from 0 to 180",
     `1: latitude is "135", but should be degrees north, from -90 to 90`,
-    `2: the date is "1994-02-30", but should be YYYY-MM-DD`,
+    `2: the date is "1994-02-30", but should be YYYY-MM-DD, from 1900 to 2099`,
     `2: the time is "4pm", but should be HH:MM or HH:MM:SS`,
     `2: the shadow angle is "680", but should be degrees from 0 to 360`,
     `2: the magnetic azimuth is "15O", but should be degrees from 0 to 360`,
@@ -144,7 +146,7 @@ test "a date is taken exactly when it's a real day from 1900 to 2099" {
 }
 
 data Readings {
-  date: time.Date?,
+  date: FieldDate?,
   time: time.TimeOfDay?,
   shadow_angle: Azimuth?,
   magnetic: Azimuth?,
@@ -221,7 +223,11 @@ fn Understood.add(edit self, words: [Str]) -> Bool {
   is_new = @cores.all(core => as_seen(core.name) != as_seen(name))
   core = Core {
     name,
-    date: time.Date.parse(date),
+    date: if date.starts_with("19") or date.starts_with("20") {
+      time.Date.parse(date)
+    } else {
+      none
+    },
     time: values.time_of_day(clock),
     shadow_angle: values.dial_reading(shadow),
     magnetic: values.dial_reading(magnetic),

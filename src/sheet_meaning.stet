@@ -25,7 +25,7 @@ spec fn is_read_from<T: Exact>(reading: T?, word: Str, converted: T?) -> Bool {
 spec fn describes(line: Str, core: Core) -> Bool {
   without_comment(line).words().list() is [name, date, clock, shadow, magnetic]
     and core.name == name
-    and is_read_from(core.date, date, time.Date.parse(date))
+    and is_read_from(core.date, date, values.date(date))
     and is_read_from(core.time, clock, values.time_of_day(clock))
     and is_read_from(core.shadow_angle, shadow, values.dial_reading(shadow))
     and is_read_from(core.magnetic, magnetic, values.dial_reading(magnetic))
@@ -83,9 +83,10 @@ spec fn is_valid_value(setting: Setting, value: Str) -> Bool {
 }
 
 spec fn is_valid_core(line: Str) -> Bool {
+  opaque
   without_comment(line).words().list() is [name, date, clock, shadow, magnetic]
     and values.core_key(name) is not none
-    and (date == "?" or time.Date.parse(date) is not none)
+    and (date == "?" or values.date(date) is not none)
     and (clock == "?" or values.time_of_day(clock) is not none)
     and (shadow == "?" or values.dial_reading(shadow) is not none)
     and (magnetic == "?" or values.dial_reading(magnetic) is not none)

@@ -3,6 +3,7 @@
 import time
 import unicode
 import ./angles { Azimuth, Degrees, Separation }
+import ./cores { FieldDate }
 import ./sun
 
 // Three exact places, and a fourth that says whether anything but zeros came after them. That's all
@@ -49,6 +50,17 @@ pub fn declination(text: Str) -> Azimuth? {
 
 // Rounding down never admits a disagreement that's above what was written.
 pub fn tolerance(text: Str) -> Separation? { Separation.of(try angle_within(text, 0, 180, :down)) }
+
+pub fn date(text: Str) -> FieldDate? {
+  // Every real date in those years is taken, as it's written.
+  claim if time.Date.parse(text) is some(written) and 1900 <= written.year <= 2099 {
+    result == written
+  } else {
+    result is none
+  }
+
+  FieldDate.of(try time.Date.parse(text))
+}
 
 // Reads H:MM or H:MM:SS, where the hour may have two digits.
 pub fn time_of_day(text: Str) -> time.TimeOfDay? {
