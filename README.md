@@ -105,8 +105,8 @@ Each of these holds for every input, in any run that isn't cut short.
 
 ## What's only tested
 
-- The sun's position, against two published examples, and to 0.01 degrees of sky against the
-  Astronomical Almanac's formulas from 1950 to 2050.
+- The sun's position, against two published examples and the Astronomical Almanac's formulas. It's
+  within 0.02 degrees of sky of those from 1900 to 2099, and within 0.01 from 1950 to 2050.
 - The circular mean, against a plain model.
 - Reading single values, on examples, on every short spelling from a few characters, and on long
   numbers at the edges of ranges and roundings.

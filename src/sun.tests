@@ -52,21 +52,37 @@ fn almanac(latitude: F64, longitude: F64, days: F64) -> (F64, F64) {
   (from_south.to_degrees() + 180.0, height.asin().to_degrees())
 }
 
-type DayFrom1950To2050 = Int where -18_262 <= it <= 18_262
 type MinuteOfDay = Int where 0 <= it < 1440
+
+// The days and minutes count from `j2000`, and the limit is in degrees of sky.
+fn expect_near_almanac(place: Place, day: Int, minute: MinuteOfDay, limit: F64) {
+  sun = position_at(place, j2000 + 24h * day + 1m * minute)
+  (azimuth, elevation) = almanac(place.latitude, place.longitude, F64(day) + F64(minute) / 1440.0)
+  expect (sun.elevation - elevation).abs() < limit
+
+  // An azimuth's degrees cover less of the sky as the sun gets higher.
+  apart = (F64(sun.azimuth) - azimuth).abs()
+  expect min(apart, 360.0 - apart) * elevation.to_radians().cos() < limit
+}
+
+type DayFrom1950To2050 = Int where -18_262 <= it <= 18_262
 
 test "matches the Almanac's formulas anywhere on Earth" (
   place: Place,
   day: DayFrom1950To2050,
   minute: MinuteOfDay,
 ) {
-  sun = position_at(place, j2000 + 24h * day + 1m * minute)
-  (azimuth, elevation) = almanac(place.latitude, place.longitude, F64(day) + F64(minute) / 1440.0)
-  expect (sun.elevation - elevation).abs() < 0.01
+  expect_near_almanac(place, day, minute, 0.01)
+}
 
-  // An azimuth's degrees cover less of the sky as the sun gets higher.
-  apart = (F64(sun.azimuth) - azimuth).abs()
-  expect min(apart, 360.0 - apart) * elevation.to_radians().cos() < 0.01
+test "matches them a little less closely on every day from 1900 to 2099, in any zone" (
+  place: Place,
+  minute: MinuteOfDay,
+) {
+  (first_day, last_day) = (-36_526, 36_526)
+  expect j2000 + 24h * first_day <= watch("1900-01-01", "00:00", 1439).universal()
+  expect j2000 + 24h * last_day >= watch("2099-12-31", "23:59:59", -1439).universal()
+  for day in first_day..=last_day { expect_near_almanac(place, day, minute, 0.02) }
 }
 
 test "any place and time has a sun" (place: Place, local: LocalTime) {
