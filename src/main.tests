@@ -116,6 +116,32 @@ test "it's the year as written that has to be from 1900 to 2099" with scenarios 
   })
 }
 
+test "a warning starts just past 1 degree below the horizon, and 85 above it" with scenarios {
+  with_tool(() => {
+    lines = """
+      KI-1 2026-05-17 05:44:10 10 249.24
+      KI-2 2026-05-17 05:45:00 30 269.71
+      KI-3 2026-05-17 11:56:00 50 308.23
+      KI-4 2026-05-17 11:56:50 70 329.43
+
+      """
+    stdout = """
+      core    sun    true  mag+dec  disagreement  result
+      KI-1  68.94  258.94   258.74          0.20  accepted (warning: the sun was below the horizon)
+      KI-2  69.01  279.01   279.21          0.20  accepted
+      KI-3  88.33  318.33   317.73          0.60  accepted
+      KI-4  88.33  338.33   338.93          0.60  accepted (warning: the sun was almost overhead)
+
+      Cores: 4 accepted, 0 rejected, 0 incomplete (tolerance 3.00)
+      Declination on the sheet: 9.50 (9.50 E)
+      Mean local declination: 9.50 (9.50 E)
+
+      """
+    expect check_sheet(settings_at("19.42", "-155.29", "-10", "9.5") + lines)
+      == CommandResult { stdout }
+  })
+}
+
 test "a sheet that can't be read" with scenarios {
   with_tool(() => {
     expect run_command("--no-edit site")
