@@ -142,6 +142,22 @@ test "a warning starts just past 1 degree below the horizon, and 85 above it" wi
   })
 }
 
+test "a declination of 180 is east, and one just above it is west" with scenarios {
+  with_tool(() => {
+    stdout = """
+      core    sun    true  mag+dec  disagreement  result
+      DC-1  40.83  293.33   293.32          0.01  accepted
+
+      Cores: 1 accepted, 0 rejected, 0 incomplete (tolerance 3.00)
+      Declination on the sheet: 180.00 (180.00 E)
+      Mean local declination: 180.01 (179.99 W)
+
+      """
+    polar = settings_at("-75", "140", "10", "180")
+    expect check_sheet(polar + "DC-1 2026-12-20 10:15 72.5 113.32\n") == CommandResult { stdout }
+  })
+}
+
 test "a sheet that can't be read" with scenarios {
   with_tool(() => {
     expect run_command("--no-edit site")

@@ -39,6 +39,17 @@ test "the report says why there's no mean" {
     .ends_with(": none, since the accepted cores cancel out\n")
 }
 
+test "every declination is also given the short way around, as degrees east or west" {
+  for hundredths in 0..=18_000 {
+    size = Degrees.units(hundredths)
+    expect declination_text(size) == "{size} ({size} E)"
+    if 0 < size < 180 {
+      west = angles.normalize(-size)
+      expect declination_text(west) == "{west} ({size} W)"
+    }
+  }
+}
+
 test "a doubtful sun is pointed out, and doesn't change the verdict" {
   expect report_on("a 1994-05-23 4:09 68 150", tolerance: "180")
     .contains("accepted (warning: the sun was below the horizon)\n")
