@@ -1,30 +1,14 @@
 # Notes
 
-## Open questions
-- **Which way does the sun compass's dial run?** SPEC.md doesn't say. The shadow angle is taken to
-  run clockwise from the shadow to the core's direction, as on a Pomeroy orienter, whose dial is
-  numbered counterclockwise. For a dial that's numbered clockwise, enter 360 minus the reading.
-- **Should a reading that the sun can't have given be rejected?** The time and place may put the sun
-  below the horizon, or almost overhead. SPEC.md accepts a core *exactly* when it's within
-  tolerance, so such a core is judged like any other, and can enter the mean. Its row has a warning.
-- **Is a declination an azimuth?** It's treated as one, so the mean is printed from 0 up to 360, and
-  then as degrees east or west: `356.50 (3.50 W)`.
-- **Must an editor that doesn't save UTF-8 lose nothing?** `user.any_editor` turns each character
-  that it can't read into U+FFFD and removes its file, so rule 6 doesn't hold for those characters.
-  If one is retyped over a U+FFFD in that editor, the word looks unchanged, and there's no message.
-  Starting the editor without `user` would keep every byte, but the tool would have to handle Ctrl-C
-  and the terminal itself.
-- **Should an unlikely name be a mistake?** A name can be any length, and every row is padded to the
-  longest, so one of 50,000 letters among 10,000 cores takes 1 GB.
-
 ## Rules that must always hold
 1. Every azimuth that I'm shown is at least 0 and less than 360, even after rounding.
 2. A disagreement is the smaller angle between the two azimuths, and never above 180.
 3. A core is accepted exactly when its disagreement is within the tolerance.
 4. Only accepted cores enter the mean declination.
 5. The sun is placed by universal time, so the zone that my watch was set to makes no difference.
-6. What I save in the editor isn't lost, even if it has mistakes, and doesn't overwrite a change
-   that someone else made meanwhile. An empty edit is the exception, and no copy of it is kept.
+6. What I save in an editor that saves UTF-8 isn't lost, even if it has mistakes, unless the edit is
+   empty. No copy of that is kept. An edit doesn't overwrite a change that someone else made
+   meanwhile.
 7. A line that can't be understood is pointed out to me, and never skipped or guessed at.
 8. Emptying the text in my editor never changes or creates a sheet.
 9. No core is ever judged by a date outside 1900 to 2099, and every real date inside those years is
@@ -35,6 +19,11 @@
   Finer readings are rounded to the nearest hundredth, and a finer tolerance is rounded down.
 - A dial reading is from 0 to 360, where 360 is north. Anything else is a mistake, and isn't
   wrapped.
+- The true azimuth is the sun's, plus 180, plus the shadow angle. So that angle runs clockwise from
+  the shadow to the core's direction, as on a Pomeroy orienter, whose dial is numbered
+  counterclockwise. For a dial that's numbered clockwise, enter 360 minus the reading.
+- A declination is printed from 0 up to 360, with degrees east or west beside it, as in
+  `356.50 (3.50 W)`. One up to 180 is east, and any above that is west.
 - A west longitude or declination can be written as -10 or as 350.
 - A date outside 1900 to 2099 is a mistake on its line, even if the core has a gap. The message for
   any bad date gives those years.
@@ -42,8 +31,9 @@
 - All five settings are required, and they may come anywhere in the sheet. They cover every core.
 - Setting something twice is a mistake. So is naming a core twice, even in another case, or with
   characters that don't show, such as a zero-width or no-break space.
-- A core's name is one word, with no `=`. A comment starts at a word that begins with `#`. It's a
-  mistake if a name doesn't show at all, or if `#` is the first of it that does.
+- A core's name is one word of any length, with no `=`. Every row is padded to the longest name.
+- A comment starts at a word that begins with `#`. It's a mistake if a name doesn't show at all, or
+  if `#` is the first of it that does.
 - A line ends with LF or CR LF. Any other line break inside a comment, such as a lone CR, is a
   mistake, since an editor may show the rest of the comment as a line of its own.
 - A sheet with any mistake gets no report. A core with a gap isn't a mistake: it's neither accepted
@@ -51,11 +41,14 @@
 - The mean is a circular mean, so 359 and 1 average to 0. There's none if no core is accepted, or if
   the accepted ones cancel out, which takes a tolerance of 90 or more.
 - A row has a warning if the sun was more than 1 degree below the horizon, or more than 85 above it.
-- The editor works on a copy, and the sheet is replaced when the editor exits with 0. A sheet that
-  wasn't changed isn't rewritten, and a template that wasn't changed creates nothing.
+  That doesn't change the verdict, so such a core can enter the mean.
+- The editor is the one that VISUAL or else EDITOR names. It works on a copy, and the sheet is
+  replaced when it exits with 0, unless the edit is empty. A sheet that wasn't changed isn't
+  rewritten, and a template that wasn't changed creates nothing.
 - An edit is empty if it changes the text and leaves only white space or a byte-order mark. As on a
   blank line, no-break and zero-width spaces count as white space. A lone comment isn't empty.
-- An empty sheet that's left unchanged, or checked with `--no-edit`, has its missing settings listed.
+- An empty sheet that's left unchanged, or checked with `--no-edit`, has its missing settings
+  listed.
 - A sheet that something else changed while the editor was open gets no report, even if I changed
   nothing myself.
 - If the editor fails after saving, or the sheet can't be saved, the edit is left in the temporary

@@ -9,8 +9,8 @@ local declination of the rest.
     ./orient site.txt                         # edits with $VISUAL or $EDITOR, and then checks
     ./orient --no-edit examples/rainier.txt   # only checks
 
-A sheet that doesn't exist yet starts from a template. Emptying the text cancels the edit, and leaves
-the sheet as it was. The last command prints:
+A sheet that doesn't exist yet starts from a template. Emptying the text cancels the edit, and
+leaves the sheet as it was. The last command prints:
 
     core       sun    true  mag+dec  disagreement  result
     RA04-1  102.12   45.62    45.80          0.18  accepted
@@ -26,6 +26,11 @@ the sheet as it was. The last command prints:
 It exits with 0 if every core is accepted, and with 1 if any is rejected or incomplete, or there are
 none. It exits with 2 if the sheet has mistakes, which it lists by line, or can't be read or saved,
 or if the edit was empty or the report can't be printed.
+
+Your editor has to save UTF-8. If it doesn't, the characters that can't be read are lost, even from
+the copy of the edit that's kept aside. The sheet is then left alone, except where the edit can pass
+for UTF-8: if it's UTF-16 with no byte-order mark, or if each word with such a character looks like
+one with a U+FFFD that the sheet already had. That's saved with no message.
 
 ## The sheet
 
@@ -54,8 +59,9 @@ Each of these holds for every input, in any run that isn't cut short.
 - A sheet that gets a report has each setting once and no core's name twice. The site has the values
   on the settings' lines, and the cores are those on the other lines, in order. A reading is a gap
   only where the sheet has `?`.
-- No core has a date outside 1900 to 2099. A date is valid exactly when the standard library reads it
-  as one in those years, and the core gets that date. That it reads every real day is only tested.
+- No core has a date outside 1900 to 2099. A word is a valid date exactly when Stet's own library
+  reads it as one in those years, and the core gets that date. That the library reads every real day
+  is only tested.
 - Otherwise these proofs stop at single values. Which words are valid angles, times and offsets, and
   what they stand for, is only tested. So is which names are valid, which count as the same, and
   which unusual line breaks make a comment a mistake.
@@ -93,7 +99,7 @@ Each of these holds for every input, in any run that isn't cut short.
   the sheet still being as it was when the editor opened. A program other than this one that writes
   in the instant between that check and the save can still be overwritten.
 - A sheet is never replaced by, or created with, nothing but white space or a byte-order mark. If
-  the editor exits with 0 and has changed the text to that, no file is written and there's no report.
+  the editor exits with 0 and has changed the text to that, no copy is made and there's no report.
 - If it exits with 0 and hands back any other changed text, that's saved to the sheet, saved to
   another file or printed on standard error.
 - Such a text is always offered to the sheet if it has no U+FFFD. Which others are is only tested.
@@ -114,8 +120,7 @@ Each of these holds for every input, in any run that isn't cut short.
   along with the bad ones is tested against a plain reader, on sheets that are damaged anywhere.
 - The report's headings, counts and warnings, and the degrees east or west.
 - That an editor that fails or is killed leaves its draft, that the message says where an edit was
-  kept, and that an edit that isn't UTF-8 leaves the sheet alone. The characters that weren't UTF-8
-  are lost, even from the copy that's kept, and one that's typed over a U+FFFD goes unnoticed.
+  kept, and that an edit that isn't UTF-8 leaves the sheet alone.
 - That a second person editing, a full disk and a save that hangs lose no edit, and that a power cut
   leaves the old sheet or the new one.
 
