@@ -10,9 +10,12 @@
    empty. No copy of that is kept. An edit doesn't overwrite a change that someone else made
    meanwhile.
 7. A line that can't be understood is pointed out to me, and never skipped or guessed at.
-8. Emptying the text in my editor never changes or creates a sheet.
+8. Emptying the text in an editor that saves UTF-8 never changes or creates a sheet.
 9. No core is ever judged by a date outside 1900 to 2099, and every real date inside those years is
    taken. It's the date as written that counts, and not the date in universal time.
+10. The lab never gets an azimuth for a rejected core, unless I chose its compass.
+11. Every core is in the lab's list exactly once, and no other sheet changes its row.
+12. `plunge:` and `use:` never change a verdict, the mean or the report.
 
 ## Other rules
 - Azimuths are worked in hundredths of a degree, so the verdict follows from the printed numbers.
@@ -32,6 +35,9 @@
 - Setting something twice is a mistake. So is naming a core twice, even in another case, or with
   characters that don't show, such as a zero-width or no-break space.
 - A core's name is one word of any length, with no `=`. Every row is padded to the longest name.
+- `plunge:` and `use:` are in lower case, with no space after the colon. `use:?` is a mistake, and
+  so is a second `plunge:`, even after `plunge:?`. A plunge that's halfway between two hundredths is
+  rounded away from zero, as a declination is.
 - A comment starts at a word that begins with `#`. It's a mistake if a name doesn't show at all, or
   if `#` is the first of it that does.
 - A line ends with LF or CR LF. Any other line break inside a comment, such as a lone CR, is a
@@ -61,3 +67,8 @@
   is left in the temporary folder, with U+FFFD for each character that couldn't be read, and the
   sheet stays as it was. So is an edit that adds or changes a word with a U+FFFD of its own. UTF-16
   with no byte-order mark can pass for UTF-8, and is then saved as it is and has mistakes.
+- A name that's repeated in another sheet is only looked for among the sheets that have no mistakes
+  of their own, and is listed after those mistakes. A sheet that's named twice repeats all its cores.
+- The lab's list has each path and name byte for byte, even with control characters. Only CR and LF
+  count as line breaks that need quotes.
+- A sheet with no cores adds no row to the list, and the heading is printed even if there are none.
