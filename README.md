@@ -48,6 +48,12 @@ Angles are in decimal degrees, dates are from 1900 to 2099, times are on the 24-
 is a gap. The shadow angle runs clockwise from the shadow to the core's direction, so the true
 azimuth is the sun's azimuth, plus 180, plus the shadow angle.
 
+After its magnetic reading, a core may have two more words, in either order and once each. They
+never change a verdict, the mean or the report.
+
+- `plunge:42.5` gives degrees below horizontal, from -90 to 90. `plunge:?` is the same as none.
+- `use:sun` or `use:magnetic` chooses the compass that you trust for that core.
+
 ## What's proved
 
 Each of these holds for every input, in any run that isn't cut short.

@@ -11,6 +11,9 @@ pub type Azimuth = Degrees where 0 <= it < 360
 // The size of the angle between two directions.
 pub type Separation = Degrees where 0 <= it <= 180
 
+// The angle below the horizontal, which is negative for a core that points up.
+pub type Plunge = Degrees where -90 <= it <= 90
+
 const full_turn: Degrees = 360
 
 // Returns the azimuth that points the same way as `angle`.

@@ -1,6 +1,6 @@
 // Compares each core's two compasses, and averages the cores that pass.
 import time
-import ./angles { Azimuth, Separation, disagreement, normalize }
+import ./angles { Azimuth, Plunge, Separation, disagreement, normalize }
 import ./sun
 
 pub data Site {
@@ -13,6 +13,8 @@ pub data Site {
 // A date as it's written on the sheet, whatever it is in universal time. Any other year is a typo.
 pub type FieldDate = time.Date where 1900 <= it.year <= 2099
 
+pub type Compass = sun | magnetic
+
 // What was recorded in the field. Any reading may be a gap that hasn't been filled yet.
 pub data Core {
   name: Text,
@@ -20,6 +22,9 @@ pub data Core {
   time: time.TimeOfDay?,
   shadow_angle: Azimuth?,  // clockwise from the shadow to the core
   magnetic: Azimuth?,
+  plunge: Plunge? = none,
+  // the compass that the geologist trusts, which only the lab's list heeds
+  chosen: Compass? = none,
 }
 
 pub data Comparison { disagreement: Separation, implied_declination: Azimuth }

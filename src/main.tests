@@ -158,6 +158,38 @@ test "a declination of 180 is east, and one just above it is west" with scenario
   })
 }
 
+const rainier = settings_at("46.8529", "-121.7604", "-7", "14.8")
+
+const cores_with_choices = """
+  RA04-1 2026-07-14 9:42 123.5 29.5 plunge:90
+  RA04-2 2026-07-14 10:05 80 351 use:magnetic plunge:-12.5
+  RA04-3 2026-07-14 10:31 201 97 plunge:-0.004 use:sun
+  RA04-4 2026-07-14 ? ? 343.71 plunge:-90
+  RA04-5 2026-07-14 11:20 66 357.5 plunge:33.336
+  RA04-6 2026-07-14 11:41 10 200 plunge:-0.5 use:magnetic
+
+  """
+
+test "a plunge and a chosen compass don't show in the report" with scenarios {
+  with_tool(() => {
+    stdout = """
+      core       sun    true  mag+dec  disagreement  result
+      RA04-1  102.12   45.62    44.30          1.32  accepted
+      RA04-2  107.24    7.24     5.80          1.44  accepted
+      RA04-3  113.63  134.63   111.80         22.83  REJECTED
+      RA04-4       -       -   358.51             -  incomplete: no time, shadow angle
+      RA04-5  128.18   14.18    12.30          1.88  accepted
+      RA04-6  135.75  325.75   214.80        110.95  REJECTED
+
+      Cores: 3 accepted, 2 rejected, 1 incomplete (tolerance 3.00)
+      Declination on the sheet: 14.80 (14.80 E)
+      Mean local declination: 16.35 (16.35 E)
+
+      """
+    expect check_sheet(rainier + cores_with_choices) == CommandResult { exit_code: 1, stdout }
+  })
+}
+
 test "a sheet that can't be read" with scenarios {
   with_tool(() => {
     expect run_command("--no-edit site")

@@ -25,8 +25,17 @@ table Setting | expected: Str {
 const gap = "?"
 const expected_dial_reading = "degrees from 0 to 360"
 
+const expected_core = "a core's name, date, time, shadow angle and magnetic azimuth"
+  + " (with {gap} for a gap), or setting = value"
+
 // Some text in the sheet, and the number of its line.
 data Entry { line: Int, text: Text }
+
+// What follows `plunge:` and `use:` on a core's line.
+data Extras { plunge: Str? = none, compass: Str? = none }
+
+// A word after the magnetic azimuth that has neither label, or repeats one.
+data StrayWord { word: Text }
 
 type Parser {
   settings: Map<Setting, Entry> = Map(),
@@ -169,9 +178,12 @@ fn Parser.add_setting(edit self, line: Int, name: Str, text: Str) {
 }
 
 fn Parser.add_core(edit self, line: Int, content: Str) {
-  [name, date, clock, shadow, magnetic] = content.words().list() else {
-    columns = "a core's name, date, time, shadow angle and magnetic azimuth"
-    return @add_mistake(line, "expected {columns} (with {gap} for a gap), or setting = value")
+  words = content.words().list()
+  [name, date, clock, shadow, magnetic, ..] =
+    words else return @add_mistake(line, "expected {expected_core}")
+  extras = read_extras(words[5..]) catch stray {
+    advice = "Only plunge: and use: may follow, once each, so \"{stray.word}\" can't"
+    return @add_mistake(line, "expected {expected_core}. {advice}")
   }
 
   key = values.core_key(name) else {
@@ -203,9 +215,39 @@ fn Parser.add_core(edit self, line: Int, content: Str) {
       expected_dial_reading,
       values.dial_reading,
     ),
+    plunge: @reading(
+      line,
+      extras.plunge else gap,
+      "the plunge",
+      "degrees from -90 to 90",
+      values.plunge,
+    ),
+    chosen: if extras.compass is some(text) {
+      @value(line, text, "the compass to use", "sun or magnetic", values.compass)
+    } else {
+      none
+    },
   }
 
   @cores.push(core)
+}
+
+fn read_extras(words: [Str]) -> Extras {
+  claim succeeds == has_only_extras(words)
+  claim if succeeds {
+    result.plunge == labeled(words, "plunge") and result.compass == labeled(words, "use")
+  }
+
+  var extras = Extras {}
+  for word in words {
+    match word.cut(':') {
+      ("plunge", some(text)) if extras.plunge is none => extras.plunge = text
+      ("use", some(text)) if extras.compass is none => extras.compass = text
+      else => fail StrayWord { word }
+    }
+  }
+
+  extras
 }
 
 // Returns none for a gap, or after adding a mistake.
@@ -217,7 +259,18 @@ fn Parser.reading<T: Plain>(
   expected: Str,
   convert: fn(Str) -> T?,
 ) -> T? {
-  if text == gap { return none }
+  if text == gap { none } else { @value(line, text, label, expected, convert) }
+}
+
+// Returns none only after adding a mistake.
+fn Parser.value<T: Plain>(
+  edit self,
+  line: Int,
+  text: Str,
+  label: Str,
+  expected: Str,
+  convert: fn(Str) -> T?,
+) -> T? {
   value = convert(text)
   if value is none {
     @add_mistake(line, "{label} is \"{text}\", but should be {expected}")

@@ -1,7 +1,7 @@
 import time
 import unicode
-import ./angles { Azimuth }
-import ./cores { FieldDate }
+import ./angles { Azimuth, Plunge }
+import ./cores { Compass, FieldDate }
 
 const settings = "latitude = 35\nlongitude = 33\nutc_offset = +3\ndeclination = -2\ntolerance = 3\n"
 const core_line = "a 1994-05-23 16:09 68 150"
@@ -119,6 +119,48 @@ test "a line with a column too few or too many isn't guessed at" {
   expect mistakes_in(settings + line) is [only] and only.starts_with("6: expected a core's name")
 }
 
+fn extras_in(words: Str) -> (Plunge?, Compass?) {
+  core = parse("{settings}{core_line} {words}").cores[0]
+  (core.plunge, core.chosen)
+}
+
+test "a plunge and a compass may follow, in either order" {
+  expect extras_in(each("plunge:42.5 use:sun", "use:sun\tplunge:42.5 # fresh")) == (42.5, :sun)
+  expect extras_in("plunge:-7") == (-7, none)
+  expect extras_in(each("use:magnetic", "plunge:? use:magnetic")) == (none, :magnetic)
+  expect extras_in(each("", "plunge:?", "# plunge:4 use:sun")) == (none, none)
+}
+
+test "any other word after the magnetic azimuth is named as a mistake" {
+  (before, word) = each([
+    ("", "45"),
+    ("", "?"),
+    ("", "dip:4"),
+    ("", "plunge"),
+    ("", "Use:sun"),
+    ("plunge:4", "sun"),
+    ("plunge:4", "plunge:4"),
+    ("plunge:? use:sun", "plunge:5"),
+    ("use:sun", "use:magnetic"),
+  ])
+  expect mistakes_in("{settings}{core_line} {before} {word}") is [only]
+    and only.starts_with("6: expected a core's name")
+    and only.ends_with(". Only plunge: and use: may follow, once each, so \"{word}\" can't")
+}
+
+test "a bad plunge and a bad compass are both pointed out" {
+  (plunge, compass) = each([("90.01", "?"), ("", ""), ("4:5", "Sun")])
+  expect mistakes_in("{settings}{core_line} use:{compass} plunge:{plunge}") == [
+    "6: the plunge is \"{plunge}\", but should be degrees from -90 to 90",
+    "6: the compass to use is \"{compass}\", but should be sun or magnetic",
+  ]
+}
+
+test "a plunge doesn't stand in for a reading that's left out" {
+  expect mistakes_in("{settings}a 1994-05-23 16:09 68 plunge:40")
+    == [`6: the magnetic azimuth is "plunge:40", but should be degrees from 0 to 360`]
+}
+
 // Counts the days by itself, so that it doesn't rely on the calendar that the parser uses.
 fn is_day_from_1900_to_2099(year: Int, month: Int, day: Int) -> Bool {
   february = if year % 4 == 0 and year != 1900 { 29 } else { 28 }
@@ -150,6 +192,8 @@ data Readings {
   time: time.TimeOfDay?,
   shadow_angle: Azimuth?,
   magnetic: Azimuth?,
+  plunge: Plunge?,
+  chosen: Compass?,
 }
 
 fn cell<T: Shown>(value: T?) -> Text {
@@ -159,9 +203,13 @@ fn cell<T: Shown>(value: T?) -> Text {
 test "cores read back as they were written" (rows: List<Readings>) {
   var text = Text(settings), expected = List<Core>()
   for index, row in rows {
-    Readings { date, time: clock, shadow_angle, magnetic } = row
-    text.add("c{index} {cell(date)} {cell(clock)} {cell(shadow_angle)} {cell(magnetic)}\n")
-    expected.push(Core { name: "c{index}", date, time: clock, shadow_angle, magnetic })
+    Readings { date, time: clock, shadow_angle, magnetic, plunge, chosen } = row
+    name = "c{index}"
+    text.add("{name} {cell(date)} {cell(clock)} {cell(shadow_angle)} {cell(magnetic)}")
+    if plunge is some(known) { text.add(" plunge:{known}") }
+    if chosen is some(compass) { text.add(" use:{compass.name}") }
+    text.add("\n")
+    expected.push(Core { name, date, time: clock, shadow_angle, magnetic, plunge, chosen })
   }
 
   expect parse(text).cores == expected
@@ -218,7 +266,13 @@ fn Understood.add(edit self, words: [Str]) -> Bool {
     return is_valid_setting(name.trim(), value.trim())
   }
 
-  [name, date, clock, shadow, magnetic] = words else return words.is_empty()
+  [name, date, clock, shadow, magnetic, ..] = words else return words.is_empty()
+  plunges = words[5..].filter_map(word => word.strip_prefix("plunge:"))
+  choices = words[5..].filter_map(word => word.strip_prefix("use:"))
+  if plunges.size > 1 or choices.size > 1 or words.size > 5 + plunges.size + choices.size {
+    return false
+  }
+
   if as_seen(name).is_empty() or as_seen(name).starts_with("#") { return false }
   is_new = @cores.all(core => as_seen(core.name) != as_seen(name))
   core = Core {
@@ -231,11 +285,20 @@ fn Understood.add(edit self, words: [Str]) -> Bool {
     time: values.time_of_day(clock),
     shadow_angle: values.dial_reading(shadow),
     magnetic: values.dial_reading(magnetic),
+    plunge: if plunges is [text] { values.plunge(text) } else { none },
+    chosen: match choices {
+      ["sun"] => :sun
+      ["magnetic"] => :magnetic
+      else => none
+    },
   }
 
   unread = [core.date is none, core.time is none, core.shadow_angle is none, core.magnetic is none]
   @cores.push(core)
-  is_new and unread == words[1..].map(word => word == "?")
+  is_new
+    and unread == words[1..5].map(word => word == "?")
+    and (core.plunge is none) == plunges.all(text => text == "?")
+    and (core.chosen is none) == choices.is_empty()
 }
 
 fn plain_reading(text: Str) -> Understood {
@@ -290,12 +353,14 @@ const varied_sheet = """
   declination = -2
   B#4 1994-05-24 ? 360 ?\r
   tolerance = 3
+  c ? ? ? 9 plunge:-8.5 use:sun
+  d ? ? 1 ? use:magnetic plunge:?
   """
 
 const typos: List<Text> = ["", " ", "\n", "\r", "#", "=", "?", "1", "-", ".", ":", "a", "\u{a0}"]
 
 test "one typo anywhere in a sheet is either read as it stands or pointed out" {
-  expect parse(varied_sheet).cores.size == 3
+  expect parse(varied_sheet).cores.size == 5
   typo = each(typos)
   for at in 0..varied_sheet.size {
     expect_plain_reading("{varied_sheet[..at]}{typo}{varied_sheet[at..]}")

@@ -22,13 +22,53 @@ spec fn is_read_from<T: Exact>(reading: T?, word: Str, converted: T?) -> Bool {
   }
 }
 
+// Returns what follows the label and its colon, if that's how the word starts.
+spec fn after_label(word: Str, label: Str) -> Str? {
+  (start, rest) = word.cut(':')
+  if start == label { rest } else { none }
+}
+
+spec fn has_label(word: Str, label: Str) -> Bool { after_label(word, label) is not none }
+
+// A core may have `plunge:` and `use:`, in either order and once each, and no other word.
+spec fn has_only_extras(words: [Str]) -> Bool {
+  match words {
+    [] => true
+    [only] => has_label(only, "plunge") or has_label(only, "use")
+    [first, second] => (has_label(first, "plunge") and has_label(second, "use"))
+      or (has_label(first, "use") and has_label(second, "plunge"))
+    else => false
+  }
+}
+
+// Returns what the label is given, among the two words that a core may add.
+spec fn labeled(words: [Str], label: Str) -> Str? {
+  match words {
+    [] => none
+    [only] => after_label(only, label)
+    [first, second, ..] => after_label(first, label) else after_label(second, label)
+  }
+}
+
+spec fn describes_extras(words: [Str], core: Core) -> Bool {
+  plunge = labeled(words, "plunge") else "?"
+  has_only_extras(words)
+    and is_read_from(core.plunge, plunge, values.plunge(plunge))
+    and match labeled(words, "use") {
+      some(compass) => core.chosen is not none and core.chosen == values.compass(compass)
+      none => core.chosen is none
+    }
+}
+
 spec fn describes(line: Str, core: Core) -> Bool {
-  without_comment(line).words().list() is [name, date, clock, shadow, magnetic]
+  words = without_comment(line).words().list()
+  words is [name, date, clock, shadow, magnetic, ..]
     and core.name == name
     and is_read_from(core.date, date, values.date(date))
     and is_read_from(core.time, clock, values.time_of_day(clock))
     and is_read_from(core.shadow_angle, shadow, values.dial_reading(shadow))
     and is_read_from(core.magnetic, magnetic, values.dial_reading(magnetic))
+    and describes_extras(words[5..], core)
 }
 
 // There's a core for each line that has to be one, in order, and no others.
@@ -82,14 +122,23 @@ spec fn is_valid_value(setting: Setting, value: Str) -> Bool {
   }
 }
 
+spec fn are_valid_extras(words: [Str]) -> Bool {
+  plunge = labeled(words, "plunge") else "?"
+  has_only_extras(words)
+    and (plunge == "?" or values.plunge(plunge) is not none)
+    and if labeled(words, "use") is some(compass) { values.compass(compass) is not none }
+}
+
 spec fn is_valid_core(line: Str) -> Bool {
   opaque
-  without_comment(line).words().list() is [name, date, clock, shadow, magnetic]
+  words = without_comment(line).words().list()
+  words is [name, date, clock, shadow, magnetic, ..]
     and values.core_key(name) is not none
     and (date == "?" or values.date(date) is not none)
     and (clock == "?" or values.time_of_day(clock) is not none)
     and (shadow == "?" or values.dial_reading(shadow) is not none)
     and (magnetic == "?" or values.dial_reading(magnetic) is not none)
+    and are_valid_extras(words[5..])
 }
 
 spec fn is_understood(line: Str) -> Bool {

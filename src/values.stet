@@ -2,8 +2,8 @@
 // range.
 import time
 import unicode
-import ./angles { Azimuth, Degrees, Separation }
-import ./cores { FieldDate }
+import ./angles { Azimuth, Degrees, Plunge, Separation }
+import ./cores { Compass, FieldDate }
 import ./sun
 
 // Three exact places, and a fourth that says whether anything but zeros came after them. That's all
@@ -50,6 +50,15 @@ pub fn declination(text: Str) -> Azimuth? {
 
 // Rounding down never admits a disagreement that's above what was written.
 pub fn tolerance(text: Str) -> Separation? { Separation.of(try angle_within(text, 0, 180, :down)) }
+
+pub fn plunge(text: Str) -> Plunge? { Plunge.of(try angle_within(text, -90, 90, :half_up)) }
+
+pub fn compass(text: Str) -> Compass? {
+  claim (result is some(:sun)) == (text == "sun")
+  claim (result is some(:magnetic)) == (text == "magnetic")
+
+  Compass.from_name(text)
+}
 
 pub fn date(text: Str) -> FieldDate? {
   // Every real date in those years is taken, as it's written.

@@ -24,6 +24,13 @@ test "a tolerance is never rounded up" {
   expect tolerance(each("-0.001", "180.001", "inf")) is none
 }
 
+test "a plunge is from -90 to 90, and is rounded the same way up and down" {
+  expect plunge("90") == 90 and plunge("-90") == -90
+  expect plunge("33.335") == 33.34 and plunge("-33.335") == -33.34
+  expect plunge(each("0", "-0", "-0.004")) is some(level) and "{level}" == "0.00"
+  expect plunge(each("", "90.001", "-90.001", "270", "4e1", "42,5")) is none
+}
+
 test "a number with many digits is rounded only once" {
   expect tolerance("2.99999999999999999999") == 2.99
   expect dial_reading("1.00499999999999999999") == 1
@@ -93,15 +100,17 @@ test "a short text is read as an angle exactly when it's a plain number in range
 fn expect_plain_number(text: Str) {
   exact = ten_thousandths(text) else {
     expect dial_reading(text) is none and declination(text) is none and tolerance(text) is none
-    expect latitude(text) is none and longitude(text) is none
+    expect latitude(text) is none and longitude(text) is none and plunge(text) is none
     return
   }
 
-  rounded = (exact.sign() * ((exact.abs() + 50) / 100)).floor_mod(36_000)
+  signed = exact.sign() * ((exact.abs() + 50) / 100)
+  rounded = signed.floor_mod(36_000)
   degrees = F64(exact) / 10_000.0
   expect dial_reading(text)?.units == within(exact, 0, 360, rounded)
   expect declination(text)?.units == within(exact, -180, 360, rounded)
   expect tolerance(text)?.units == within(exact, 0, 180, exact / 100)
+  expect plunge(text)?.units == within(exact, -90, 90, signed)
   expect latitude(text) == within(exact, -90, 90, degrees)
   expect longitude(text) == within(exact, -180, 360, degrees)
 }
@@ -130,6 +139,7 @@ fn expect_same_reading(long: Str, short: Str) {
   expect dial_reading(long) == dial_reading(short)
   expect declination(long) == declination(short)
   expect tolerance(long) == tolerance(short)
+  expect plunge(long) == plunge(short)
   expect (latitude(long) is none) == (latitude(short) is none)
   expect (longitude(long) is none) == (longitude(short) is none)
 }
