@@ -40,7 +40,7 @@ pub data Finding {
 }
 
 // Whether two angles, in hundredths of a degree, differ only by whole turns.
-spec fn same_direction(a: Int, b: Int) -> Bool { (a - b) % 36_000 == 0 }
+pub spec fn same_direction(a: Int, b: Int) -> Bool { (a - b) % 36_000 == 0 }
 
 pub fn assess(site: Site, core: Core) -> Finding {
   claim result.core == core

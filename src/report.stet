@@ -89,7 +89,7 @@ fn gaps(core: Core) -> List<Text> {
   names
 }
 
-fn sun_warning(position: sun.Position) -> Str? {
+pub fn sun_warning(position: sun.Position) -> Str? {
   if position.elevation < lowest_visible_elevation { return "the sun was below the horizon" }
   if position.elevation > highest_reliable_elevation { return "the sun was almost overhead" }
   none
