@@ -18,6 +18,7 @@ pub type Compass = sun | magnetic
 // What was recorded in the field. Any reading may be a gap that hasn't been filled yet.
 pub data Core {
   name: Text,
+  line: Int,  // where it is in its sheet
   date: FieldDate?,
   time: time.TimeOfDay?,
   shadow_angle: Azimuth?,  // clockwise from the shadow to the core

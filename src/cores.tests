@@ -12,6 +12,7 @@ fn cyprus(declination: Azimuth, tolerance: Separation) -> Site {
 fn core_reading(magnetic: Azimuth?) -> Core {
   Core {
     name: "a",
+    line: 6,
     date: time.Date.of(1994, 5, 23),
     time: time.TimeOfDay.of(16, 9, 0),
     shadow_angle: 68,

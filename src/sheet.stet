@@ -199,6 +199,7 @@ fn Parser.add_core(edit self, line: Int, content: Str) {
 
   core = Core {
     name,
+    line,
     date: @reading(line, date, "the date", "YYYY-MM-DD, from 1900 to 2099", values.date),
     time: @reading(line, clock, "the time", "HH:MM or HH:MM:SS", values.time_of_day),
     shadow_angle: @reading(

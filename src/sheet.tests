@@ -21,14 +21,23 @@ test "a sheet gives its site and its cores" {
   expect sheet.site == Site { place, utc_offset: 180, declination: 358, tolerance: 3 }
   date = time.Date.of(1994, 5, 23)
   expect sheet.cores == [
-    Core { name: "a", date, time: time.TimeOfDay.of(16, 9, 0), shadow_angle: 68, magnetic: 150 },
+    Core {
+      name: "a",
+      line: 6,
+      date,
+      time: time.TimeOfDay.of(16, 9, 0),
+      shadow_angle: 68,
+      magnetic: 150,
+    },
   ]
 }
 
 test "comments, tabs, order, CR LF and a byte-order mark make no difference" {
   untidy =
     "\u{feff}# x = 1\n\n a\t1994-05-23  16:09 68 150\t# dip = 40\n" + settings.replace(" ", "")
-  expect parse(untidy.replace("\n", "\r\n")) == parse(settings + core_line)
+  tidy = parse(settings + core_line)
+  expect parse(untidy.replace("\n", "\r\n"))
+    == Sheet { ..tidy, cores: tidy.cores.map(core => Core { ..core, line: 3 }) }
 }
 
 test "a # inside a name isn't a comment" {
@@ -209,7 +218,16 @@ test "cores read back as they were written" (rows: List<Readings>) {
     if plunge is some(known) { text.add(" plunge:{known}") }
     if chosen is some(compass) { text.add(" use:{compass.name}") }
     text.add("\n")
-    expected.push(Core { name, date, time: clock, shadow_angle, magnetic, plunge, chosen })
+    expected.push(Core {
+      name,
+      line: 6 + index,
+      date,
+      time: clock,
+      shadow_angle,
+      magnetic,
+      plunge,
+      chosen,
+    })
   }
 
   expect parse(text).cores == expected
@@ -258,7 +276,7 @@ fn as_seen(name: Str) -> Text {
 }
 
 // Returns whether the words are a setting or a core that can be understood.
-fn Understood.add(edit self, words: [Str]) -> Bool {
+fn Understood.add(edit self, line_number: Int, words: [Str]) -> Bool {
   line = words.join(" ")
   if line.cut('=') is (name, some(value)) {
     if @settings.has(name.trim()) { return false }
@@ -277,6 +295,7 @@ fn Understood.add(edit self, words: [Str]) -> Bool {
   is_new = @cores.all(core => as_seen(core.name) != as_seen(name))
   core = Core {
     name,
+    line: line_number,
     date: if date.starts_with("19") or date.starts_with("20") {
       time.Date.parse(date)
     } else {
@@ -307,7 +326,7 @@ fn plain_reading(text: Str) -> Understood {
     words = line.words().list()
     comment_at = words.find_where(word => word.starts_with("#")) else words.size
     is_blank = words[..comment_at].all(word => word.is_blank())
-    if not is_blank and not understood.add(words[..comment_at]) {
+    if not is_blank and not understood.add(index + 1, words[..comment_at]) {
       understood.bad_lines.add(index + 1)
     }
 

@@ -1,0 +1,40 @@
+const settings = "latitude = 35\nlongitude = 33\nutc_offset = 3\ndeclination = 4\ntolerance = 3\n"
+
+// Its cores start on line 6.
+fn source(path: Str, names: [Text]) -> Source {
+  Source { path, sheet: sheet.parse(settings + names.map(name => "{name} ? ? ? ?\n").join("")) }
+}
+
+fn repeats_in(sources: [Source]) -> List<Text> {
+  find(sources)
+    .map(repeat => "{repeat.path}:{repeat.mistake.line else 0}: {repeat.mistake.message}")
+}
+
+test "names are compared as they are within a sheet" {
+  name = each("é1", "É1", "e\u{301}1", "é\u{200b}1")
+  expect repeats_in([source("a", ["é1"]), source("b", ["e1", name])])
+    == ["b:7: core {name} is already on line 6 of a"]
+}
+
+test "a sheet that's given twice repeats all of its cores" {
+  twice = source("a", ["x", "y"])
+  expect repeats_in([twice, twice])
+    == ["a:6: core x is already on line 6 of a", "a:7: core y is already on line 7 of a"]
+}
+
+type Name = Int where 0 <= it < 8
+
+test "every repeat is listed, with the first sheet that has its name" (drawn: List<Set<Name>>) {
+  sheets = drawn.map(names => names.keys())
+  var sources = List<Source>(), expected = List<Text>()
+  for at, names in sheets {
+    sources.push(source("s{at}", names.map(name => "c{name}")))
+    for index, name in names {
+      first = sheets[..at].find_where(earlier => earlier.has(name)) else continue
+      line = 6 + (sheets[first].find(name) else panic("it was just found there"))
+      expected.push("s{at}:{6 + index}: core c{name} is already on line {line} of s{first}")
+    }
+  }
+
+  expect repeats_in(sources) == expected
+}
