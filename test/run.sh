@@ -55,5 +55,17 @@ expect_text err 'the edit was empty'
 test ! -s out
 rmdir drafts
 
+# The lab's list reads sheets from anywhere, and one that's lost isn't a success.
+mkdir trip
+{ grep = site.txt; echo 'HE-1 ? ? ? 10 plunge:5'; } > trip/he.txt
+expect_exit 1 "$PROGRAM" --lab site.txt "$PWD/trip/./he.txt"
+expect_text out 'site.txt,RA04-1,45.62,,sun,checked'
+expect_text out "$PWD/trip/./he.txt,HE-1,24.80,5.00,chart,unchecked"
+expect_exit 0 "$PROGRAM" --lab trip/he.txt
+if [ -w /dev/full ]; then
+  expect_exit 2 sh -c '"$PROGRAM" --lab trip/he.txt > /dev/full'
+  expect_text err 'standard output'
+fi
+
 expect_exit 0 "$PROGRAM" --help
 expect_text out usage
