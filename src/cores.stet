@@ -142,6 +142,22 @@ pub proof fn declination_biases_no_core(site: Site, core: Core, declination: Azi
   }
 }
 
+// A plunge and a chosen compass change nothing that's worked out for a core.
+pub proof fn extras_change_no_finding(site: Site, core: Core, plunge: Plunge?, chosen: Compass?) {
+  spec other_core = Core { ..core, plunge, chosen }
+  claim if assess(site, core) returns before and assess(site, other_core) returns after {
+    identical(after, Finding { ..before, core: other_core })
+  }
+}
+
+// Whether the findings are the same, apart from their cores' plunges and chosen compasses.
+pub spec fn differ_only_in_extras(findings: [Finding], others: [Finding]) -> Bool {
+  findings.size == others.size and every at, other in others {
+    core = Core { ..findings[at].core, plunge: other.core.plunge, chosen: other.core.chosen }
+    identical(other, Finding { ..findings[at], core })
+  }
+}
+
 spec fn implied_by(finding: Finding) -> Azimuth? {
   match finding.verdict {
     :accepted(comparison) | :rejected(comparison) => comparison.implied_declination
@@ -197,6 +213,14 @@ fn accepted_declinations(findings: [Finding]) -> List<Azimuth> {
 pub proof fn only_accepted_cores_count(findings: [Finding], struck: Size, others: [Finding]) {
   require struck < findings.size, findings[struck].verdict is not :accepted(_)
   require identical(others, findings[..struck] + findings[struck + 1..])
+
+  claim if mean_declination(findings) returns before and mean_declination(others) returns after {
+    before == after
+  }
+}
+
+pub proof fn extras_change_no_mean(findings: [Finding], others: [Finding]) {
+  require differ_only_in_extras(findings, others)
 
   claim if mean_declination(findings) returns before and mean_declination(others) returns after {
     before == after

@@ -21,23 +21,54 @@ pub fn render(site: Site, findings: [Finding]) -> Text {
     none => result.ends_with("no core was accepted\n") or result.ends_with("cancel out\n")
   }
 
-  rows = [headings] + findings.map(row)
-  accepted = findings.count(finding => finding.verdict is :accepted(_))
-  rejected = findings.count(finding => finding.verdict is :rejected(_))
-  incomplete = findings.count(finding => finding.verdict is :incomplete)
-  mean = match cores.mean_declination(findings) {
+  // It shows nothing of a finding but its row, and its part in the tally.
+  claim result == layout(site, findings.map(row), tally(findings))
+
+  layout(site, findings.map(row), tally(findings))
+}
+
+data Tally { accepted: Int, rejected: Int, incomplete: Int, mean: Azimuth? }
+
+fn tally(findings: [Finding]) -> Tally {
+  Tally {
+    accepted: findings.count(finding => finding.verdict is :accepted(_)),
+    rejected: findings.count(finding => finding.verdict is :rejected(_)),
+    incomplete: findings.count(finding => finding.verdict is :incomplete),
+    mean: cores.mean_declination(findings),
+  }
+}
+
+fn layout(site: Site, rows: [List<Text>], totals: Tally) -> Text {
+  Tally { accepted, rejected, incomplete, .. } = totals
+  mean = match totals.mean {
     some(declination) => declination_text(declination)
     none if accepted == 0 => "none, since no core was accepted"
     none => "none, since the accepted cores cancel out"
   }
 
   """
-    {unicode.format_table(rows, alignments)}
+    {unicode.format_table([headings] + rows, alignments)}
     Cores: {accepted} accepted, {rejected} rejected, {incomplete} incomplete (tolerance {site.tolerance})
     Declination on the sheet: {declination_text(site.declination)}
     Mean local declination: {mean}
 
     """
+}
+
+pub proof fn extras_change_no_report(site: Site, findings: [Finding], others: [Finding]) {
+  require cores.differ_only_in_extras(findings, others)
+
+  claim if render(site, findings) returns before and render(site, others) returns after {
+    before == after
+  }
+
+  cores.extras_change_no_mean(findings, others)
+  prove if tally(findings) returns before and tally(others) returns after { before == after }
+  prove every at, other in others {
+    if row(findings[at]) returns before and row(other) returns after { before == after }
+  }
+
+  prove if findings.map(row) returns before and others.map(row) returns after { before == after }
 }
 
 spec fn shows(cell: Str, azimuth: Azimuth?) -> Bool {
