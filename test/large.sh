@@ -1,5 +1,5 @@
 #!/bin/sh
-# Takes a sheet of 200,000 cores through the editor. The mean has to stay exact over so many.
+# Takes a sheet of 200,000 cores through the editor and --lab. The mean has to stay exact over so many.
 set -e
 
 printf 'latitude = 35\nlongitude = 33\nutc_offset = 3\ndeclination = 4\n' > site.txt
@@ -18,3 +18,24 @@ Mean local declination: 3.64 (3.64 E)
 END
 tail -n 3 out | diff expected -
 test "$(tail -n 1 site.txt)" = 'tolerance = 3'
+
+# The lab's list of that sheet and 200 more. The first is in doubt, and that spreads to no other.
+awk 'BEGIN {
+  for (s = 0; s < 200; s++) {
+    file = "more" s ".txt"
+    print "latitude = 35\nlongitude = 33\nutc_offset = 3\ndeclination = 4\ntolerance = 3" > file
+    for (i = 0; i < 1000; i++) print "m" s "-" i, "1994-05-23 16:09", (i % 2 ? 68 : "?"), "149 plunge:5" > file
+    close(file)
+  }
+}'
+code=0
+"$PROGRAM" --lab site.txt more*.txt > out || code=$?
+test "$code" = 1
+
+cat > expected <<'END'
+140000 ,,,rejected
+60000 154.14,,sun,checked
+100000 154.14,5.00,local,unchecked
+100000 154.14,5.00,sun,checked
+END
+tail -n +2 out | cut -d, -f3- | LC_ALL=C sort | uniq -c | sed 's/^ *//' | diff expected -
