@@ -38,7 +38,7 @@ fn tally(findings: [Finding]) -> Tally {
   }
 }
 
-fn layout(site: Site, rows: [List<Text>], totals: Tally) -> Text {
+fn layout(site: Site, take rows: List<List<Text>>, totals: Tally) -> Text {
   Tally { accepted, rejected, incomplete, .. } = totals
   mean = match totals.mean {
     some(declination) => declination_text(declination)
