@@ -3,14 +3,15 @@
 Opens a site's orientation sheet in your editor. When you save and quit, it works out each core's
 true azimuth from the sun compass, and compares that with the magnetic reading plus the site's
 declination. It rejects the cores that disagree by more than your tolerance, and prints the mean
-local declination of the rest.
+local declination of the rest. It can also list each core's final orientation for the lab.
 
     stet build -o orient                      # builds it
     ./orient site.txt                         # edits with $VISUAL or $EDITOR, and then checks
+    ./orient --lab a.txt b.txt > lab.csv      # lists the cores of one or more sheets
     ./orient --no-edit examples/rainier.txt   # only checks
 
-A sheet that doesn't exist yet starts from a template. Emptying the text cancels the edit, and
-leaves the sheet as it was. The last command prints:
+A sheet that doesn't exist yet starts from a template. Emptying the text, in an editor that saves
+UTF-8, cancels the edit and leaves the sheet as it was. The last command prints:
 
     core       sun    true  mag+dec  disagreement  result
     RA04-1  102.12   45.62    45.80          0.18  accepted
@@ -54,6 +55,41 @@ never change a verdict, the mean or the report.
 - `plunge:42.5` gives degrees below horizontal, from -90 to 90. `plunge:?` is the same as none.
 - `use:sun` or `use:magnetic` chooses the compass that you trust for that core.
 
+## The lab's list
+
+`orient --lab SHEET...` prints CSV in place of the report. It opens no editor and writes no file.
+Every core gets a row, in the order given, and what's unknown is left empty:
+
+    sheet,core,azimuth,plunge,method,note
+    site.txt,RA04-1,45.62,42.00,sun,checked
+    site.txt,RA04-3,,60.00,,rejected
+    site.txt,RA04-4,6.85,18.00,local,unchecked
+
+A core has a sun reading if it has a date, a time and a shadow angle. A site is *in doubt* if it has
+a rejected core, and at least as many rejected as accepted. The first line that fits decides:
+
+| The core | Compass | Note |
+|-|-|-|
+| has `use:`, and that compass's reading | that one | `chosen` |
+| has `use:` without that reading, or has neither reading | none | `no reading` |
+| is accepted | sun | `checked` |
+| is rejected | none | `rejected` |
+| is at a site in doubt | none | `site in doubt` |
+| has only a sun reading, with a warning in the report | none | `sun warning` |
+| has only one reading | that one | `unchecked` |
+
+The method says where the azimuth came from:
+
+- `sun` is the report's true azimuth.
+- `local` is the magnetic reading plus the mean local declination. That takes a mean, three or more
+  accepted cores, and a site that isn't in doubt.
+- `chart` is the magnetic reading plus the sheet's declination, which is used otherwise.
+
+Each sheet is its own site, and a core's name may be in only one of them. The exit code is 0 if
+every sheet has a core, and every core has an azimuth and a plunge, and 1 after any other list. If
+any sheet has a mistake or can't be read, there's no list, every sheet's own mistakes are listed,
+and the exit code is 2. It's also 2 if the list can't be printed.
+
 ## What's proved
 
 Each of these holds for every input, in any run that isn't cut short.
@@ -65,6 +101,8 @@ Each of these holds for every input, in any run that isn't cut short.
 - A sheet that gets a report has each setting once and no core's name twice. The site has the values
   on the settings' lines, and the cores are those on the other lines, in order. A reading is a gap
   only where the sheet has `?`.
+- A core has a plunge or a chosen compass exactly when its line gives one, and no plunge is outside
+  -90 to 90. Any other word after the magnetic reading, or a second of either, is a mistake.
 - No core has a date outside 1900 to 2099. A word is a valid date exactly when Stet's own library
   reads it as one in those years, and the core gets that date. That the library reads every real day
   is only tested.
@@ -89,6 +127,8 @@ Each of these holds for every input, in any run that isn't cut short.
 - The values that are averaged are the accepted cores' implied declinations, once each. So striking
   out any other core never changes the mean, and there's no mean if none is accepted. The averaging
   itself is only tested.
+- A core's plunge and chosen compass change no azimuth, no verdict, no mean and nothing in the
+  report.
 
 **The report and the exit code**
 
@@ -98,6 +138,20 @@ Each of these holds for every input, in any run that isn't cut short.
   all are accepted. It exits with 1 after any other report, and otherwise with 2.
 - If the sheet can't be read or saved, or the report can't be printed, there's a message. Its
   wording is only tested.
+
+**The lab's list**
+
+- Unless printing fails, every core of every sheet has exactly one row, in order, with its sheet's
+  path and its own name and plunge. A sheet's rows are worked out from that sheet alone.
+- A rejected core has no azimuth, unless its compass was chosen.
+- Each core's compass and note follow the table above, and its azimuth and method follow the rules
+  below it. When the sun gets a warning is only tested, and so is how each note is spelled.
+- Each value is under its own heading. How a path or a name is quoted is only tested.
+- There's a list exactly when every sheet can be read and has no mistake, and no name is in two of
+  them. Otherwise there's a message for each sheet that can't be read and for each sheet's own
+  mistakes. That every repeat is listed, with its line and the earlier sheet, is only tested.
+- The exit code is 0 exactly when the list was printed, every sheet has a core, and every core has
+  an azimuth and a plunge. It's 1 after any other list, and otherwise 2.
 
 **Editing**
 
@@ -113,7 +167,7 @@ Each of these holds for every input, in any run that isn't cut short.
   only removed once the sheet has the edit.
 - What's checked is the text that the editor handed back, and only after it has been saved to the
   sheet, or the sheet has been read again and found to hold it.
-- With `--no-edit`, no file is written.
+- With `--no-edit` or `--lab`, no editor is opened and no file is written.
 
 ## What's only tested
 
@@ -125,6 +179,8 @@ Each of these holds for every input, in any run that isn't cut short.
 - The wording of mistakes and how their line numbers are printed. That a good line isn't listed
   along with the bad ones is tested against a plain reader, on sheets that are damaged anywhere.
 - The report's headings, counts and warnings, and the degrees east or west.
+- The lab's whole list, against a model that works it out from each sheet's printed report, and
+  that a CSV reader gets back every path and name.
 - That an editor that fails or is killed leaves its draft, that the message says where an edit was
   kept, and that an edit that isn't UTF-8 leaves the sheet alone.
 - That a second person editing, a full disk and a save that hangs lose no edit, and that a power cut
