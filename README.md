@@ -146,7 +146,8 @@ Each of these holds for every input, in any run that isn't cut short.
 - A rejected core has no azimuth, unless its compass was chosen.
 - Each core's compass and note follow the table above, and its azimuth and method follow the rules
   below it. When the sun gets a warning is only tested, and so is how each note is spelled.
-- Each value is under its own heading. How a path or a name is quoted is only tested.
+- A row's values are in the order shown above. The heading, and how a path or a name is quoted, are
+  only tested.
 - There's a list exactly when every sheet can be read and has no mistake, and no name is in two of
   them. Otherwise there's a message for each sheet that can't be read and for each sheet's own
   mistakes. That every repeat is listed, with its line and the earlier sheet, is only tested.
