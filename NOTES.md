@@ -16,6 +16,9 @@
 10. The lab never gets an azimuth for a rejected core, unless I chose its compass.
 11. Every core is in the lab's list exactly once, and no other sheet changes its row.
 12. `plunge:` and `use:` never change a verdict, the mean or the report.
+13. The number of decimals never changes which cores get an azimuth or a plunge, their methods and
+    notes, or the exit code.
+14. Without `--decimals`, the lab's list has two decimals. The report always does.
 
 ## Other rules
 - Azimuths are worked in hundredths of a degree, so the verdict follows from the printed numbers.
@@ -72,3 +75,7 @@
 - The lab's list has each path and name byte for byte, even with control characters. Only CR and LF
   count as line breaks that need quotes.
 - A sheet with no cores adds no row to the list, and the heading is printed even if there are none.
+- An azimuth that `--decimals` would round up to 360 is north, and is printed as `0.0` or `0`, by
+  rule 1. That's from 359.95 with one decimal, and from 359.50 with none.
+- `--decimals` rounds the two-decimal number, and not the reading. So `plunge:10.449` is 10.45, and
+  then `10.5` with one decimal. With none, it's `10`.
