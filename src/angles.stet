@@ -1,4 +1,4 @@
-// Angles are exact hundredths of a degree. So the numbers that are printed are the ones that were
+// Angles are exact hundredths of a degree. So the numbers in the report are the ones that were
 // compared, and no later rounding can turn 359.999 into 360.00.
 import vectors { Vec2 }
 import extra/space
@@ -13,6 +13,9 @@ pub type Separation = Degrees where 0 <= it <= 180
 
 // The angle below the horizontal, which is negative for a core that points up.
 pub type Plunge = Degrees where -90 <= it <= 90
+
+// How many decimals an angle is printed with.
+pub type Decimals = Int where 0 <= it <= 2, "has to be 0, 1 or 2"
 
 const full_turn: Degrees = 360
 
@@ -30,6 +33,31 @@ pub fn disagreement(a: Azimuth, b: Azimuth) -> Separation {
 
   apart = (a - b).abs()
   min(apart, full_turn - apart)
+}
+
+// An azimuth that rounds up to 360 is north, and is printed as 0.
+pub fn azimuth_text(azimuth: Azimuth, decimals: Decimals) -> Text {
+  fixed_text(normalize(round(azimuth, decimals)), decimals)
+}
+
+pub fn plunge_text(plunge: Plunge, decimals: Decimals) -> Text {
+  fixed_text(round(plunge, decimals), decimals)
+}
+
+// An angle that's halfway goes away from zero.
+fn round(angle: Degrees, decimals: Decimals) -> Degrees {
+  angle.round(decimals, :half_up) else panic("an angle is far below a Decimal's limit")
+}
+
+type Tenths = Decimal(1)
+
+// Prints an angle that has already been rounded to that many decimals.
+fn fixed_text(angle: Degrees, decimals: Decimals) -> Text {
+  match decimals {
+    0 => "{angle.units / 100}"
+    1 => "{Tenths.units(angle.units / 10)}"
+    else => "{angle}"
+  }
 }
 
 // Returns the azimuth of a horizontal direction whose x is north and whose y is east.
