@@ -79,3 +79,4 @@
   rule 1. That's from 359.95 with one decimal, and from 359.50 with none.
 - `--decimals` rounds the two-decimal number, and not the reading. So `plunge:10.449` is 10.45, and
   then `10.5` with one decimal. With none, it's `10`.
+- If `--decimals` is given twice, only the last is looked at.

@@ -1,6 +1,6 @@
 // The lab's list, as CSV. It's bytes and not text, since a sheet's path needn't be UTF-8.
 import system
-import ./angles { Degrees }
+import ./angles { Decimals }
 import ./lab { Row }
 
 // The rows of one sheet, and its path as it was typed.
@@ -8,24 +8,35 @@ pub data Section { path: Text, rows: List<Row> }
 
 const heading = "sheet,core,azimuth,plunge,method,note\n"
 
-pub fn render(sections: [Section]) -> List<u8> {
+pub fn render(sections: [Section], decimals: Decimals) -> List<u8> {
   // After the heading, there's a line for each row, in order, that depends on no other section.
   claim result
-    == heading.bytes
-      + sections.flat_map(section => section.rows.flat_map(row => line(section.path, row)))
+    == heading.bytes + sections.flat_map(
+      section => section.rows.flat_map(row => line(section.path, row, decimals))
+    )
 
   var list = copy heading.bytes
   for section in sections {
-    for row in section.rows { list.extend(line(section.path, row)) }
+    for row in section.rows { list.extend(line(section.path, row, decimals)) }
   }
 
   list
 }
 
-fn line(path: Str, row: Row) -> List<u8> {
+fn line(path: Str, row: Row, decimals: Decimals) -> List<u8> {
   // Each value is under its own heading, and what's unknown is left empty.
-  spec azimuth_cell = if row.bearing is some(known) { "{known.azimuth}" } else { "" }
-  spec plunge_cell = if row.plunge is some(known) { "{known}" } else { "" }
+  spec azimuth_cell = if row.bearing is some(known) {
+    angles.azimuth_text(known.azimuth, decimals)
+  } else {
+    ""
+  }
+
+  spec plunge_cell = if row.plunge is some(known) {
+    angles.plunge_text(known, decimals)
+  } else {
+    ""
+  }
+
   spec method_cell = if row.bearing is some(known) { known.method.name } else { "" }
   claim result
     == field(system.raw_name_bytes(path))
@@ -33,13 +44,11 @@ fn line(path: Str, row: Row) -> List<u8> {
       + field(row.name)
       + ",{azimuth_cell},{plunge_cell},{method_cell},{row.note.text}\n".bytes
 
+  azimuth = row.bearing.map(known => angles.azimuth_text(known.azimuth, decimals)) else ""
+  plunge = row.plunge.map(known => angles.plunge_text(known, decimals)) else ""
   method = row.bearing?.method.name else ""
-  rest = ",{angle_text(row.bearing?.azimuth)},{angle_text(row.plunge)},{method},{row.note.text}\n"
+  rest = ",{azimuth},{plunge},{method},{row.note.text}\n"
   concat([field(system.raw_name_bytes(path)), ",", field(row.name), rest])
-}
-
-fn angle_text(angle: Degrees?) -> Text {
-  if angle is some(known) { "{known}" } else { "" }
 }
 
 fn field(value: [u8]) -> List<u8> {

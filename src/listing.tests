@@ -13,7 +13,7 @@ test "each row follows the heading, with what's unknown left empty" {
     Section { path: "empty", rows: [] },
     Section { path: "b", rows: [Row { ..unread("B1"), plunge: 0 }] },
   ]
-  expect render(sections).utf8() == """
+  expect render(sections, 2).utf8() == """
     sheet,core,azimuth,plunge,method,note
     a,A1,0.50,-7.00,local,unchecked
     a,A2,,,,no reading
@@ -32,17 +32,17 @@ test "a field is only quoted for a comma, a double quote or a line break" {
     ("-1;'é'", "-1;'é'"),
     ("\u{feff}a", "\u{feff}a"),
   ])
-  expect line(value, unread(value)).utf8() == "{written},{written},,,,no reading\n"
+  expect line(value, unread(value), 2).utf8() == "{written},{written},,,,no reading\n"
 }
 
 test "a path that isn't UTF-8 keeps its bytes, and a name is never taken for such a path" {
   path = system.decode_file_name([0xf6])
-  expect line(path, unread(path)) == concat([[0xf6], ",{path},,,,no reading\n"])
+  expect line(path, unread(path), 2) == concat([[0xf6], ",{path},,,,no reading\n"])
 }
 
 test "a CSV reader gets back every path and name" (path: Text, rows: List<Row>) {
   typed = system.decode_file_name(path)
-  text = render([Section { path: typed, rows }]).utf8() else panic("all of it was UTF-8")
+  text = render([Section { path: typed, rows }], 2).utf8() else panic("all of it was UTF-8")
   records = csv.rows(text, ',')
   expect records.all(record => record.size == 6)
   expect records[1..].map(record => (record[0], record[1])) == rows.map(row => (path, row.name))

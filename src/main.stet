@@ -3,6 +3,7 @@ must only panic explicitly
 import cli
 import io
 import system
+import ./angles { Decimals }
 import ./cores
 import ./editing
 import ./lab
@@ -18,9 +19,14 @@ data Options {
   more_sheets: List<cli.File>,  // only with --lab
   no_edit: Bool,                // check the sheet as it is
   lab: Bool,                    // print each core's azimuth and plunge as CSV, and edit nothing
-} where lab or more_sheets.is_empty(), "too many arguments for SHEET: expected 1"
+  decimals: Decimals?,          // with --lab, round the angles to 0, 1 or 2 decimals (default: 2)
+}
+  where lab or decimals is none, "--decimals needs --lab",
+    lab or more_sheets.is_empty(), "too many arguments for SHEET: expected 1"
 
-Options is cli.Cli { sheet as "SHEET", more_sheets as "MORE" }
+Options is cli.Cli {
+  sheet as "SHEET", more_sheets as "MORE", decimals as "--decimals N"
+}
 
 table Outcome | exit_code: u8 {
   all_good    | 0
@@ -78,9 +84,12 @@ fn run(options: Options) -> Outcome {
   }
 
   // With --lab, it's that of listing all of the sheets that were named, in order.
-  claim before list_for_lab(files) {
+  claim before list_for_lab(files, _) {
     options.lab and identical(files, [options.sheet] + options.more_sheets)
   }
+
+  // The list has the decimals that were asked for, or else two.
+  claim before list_for_lab(_, decimals) { decimals == (options.decimals else 2) }
 
   claim if succeeds and options.lab {
     check never called
@@ -91,7 +100,9 @@ fn run(options: Options) -> Outcome {
 
   claim if options.no_edit or options.lab { editing.edit_sheet never called }
 
-  if options.lab { return list_for_lab([options.sheet] + options.more_sheets) }
+  if options.lab {
+    return list_for_lab([options.sheet] + options.more_sheets, options.decimals else 2)
+  }
 
   path = options.sheet.path()
   text = if options.no_edit { io.read_text(path) } else { editing.edit_sheet(path) }
@@ -131,12 +142,12 @@ fn check(path: Path, text: Str) -> Outcome {
   if is_done { :all_good } else { :needs_work }
 }
 
-fn list_for_lab(files: [cli.File]) -> Outcome {
+fn list_for_lab(files: [cli.File], decimals: Decimals) -> Outcome {
   // Every sheet is looked at, whatever is wrong with the ones before it.
   claim every file in files { read_source(file) called }
 
   // Nothing is printed unless every sheet was read, and no name is in two of them.
-  claim before print_list(sources) {
+  claim before print_list(sources, _) {
     sources.size == files.size and repeats.find(sources).is_empty() and every at, file in files {
       any read_source(given) returned found {
         identical(given, file) and identical(found, some(sources[at]))
@@ -144,6 +155,7 @@ fn list_for_lab(files: [cli.File]) -> Outcome {
     }
   }
 
+  claim before print_list(_, given) { given == decimals }
   claim if print_list never called { succeeds and result == :no_report and io.printed() == [] }
   claim if print_list called and succeeds {
     print_list.calls.size == 1 and last print_list returned outcome and outcome == result
@@ -164,7 +176,7 @@ fn list_for_lab(files: [cli.File]) -> Outcome {
   for repeat in repeated { complain(mistake_text(repeat.path, repeat.mistake)) }
   if sources.size < files.size or not repeated.is_empty() { return :no_report }
 
-  print_list(sources)
+  print_list(sources, decimals)
 }
 
 // Returns none after saying why the sheet can't be listed.
@@ -205,11 +217,11 @@ fn parse_source(path: Str, text: Str) -> Source? {
   Source { path, sheet: parsed }
 }
 
-fn print_list(sources: [Source]) -> Outcome {
+fn print_list(sources: [Source], decimals: Decimals) -> Outcome {
   // Each sheet's rows come from that sheet alone.
   claim if sources.map(section_of) returns expected {
     if succeeds {
-      io.printed() == listing.render(expected)
+      io.printed() == listing.render(expected, decimals)
         and result == if listing.is_complete(expected) { :all_good } else { :needs_work }
     } else {
       io.write_stdout failed _
@@ -217,7 +229,7 @@ fn print_list(sources: [Source]) -> Outcome {
   }
 
   sections = sources.map(section_of)
-  io.write_stdout(listing.render(sections))
+  io.write_stdout(listing.render(sections, decimals))
   if listing.is_complete(sections) { :all_good } else { :needs_work }
 }
 

@@ -609,6 +609,20 @@ test "the lab gets a row for every core" with scenarios {
 
       """
     expect list_sheet(rainier + lines) == CommandResult { exit_code: 1, stdout }
+
+    in_tenths = """
+      sheet,core,azimuth,plunge,method,note
+      site.txt,RA04-1,45.6,42.0,sun,checked
+      site.txt,RA04-2,7.2,35.5,sun,checked
+      site.txt,RA04-3,,60.0,,rejected
+      site.txt,RA04-4,6.9,18.0,local,unchecked
+      site.txt,RA04-5,14.2,,sun,checked
+      site.txt,RA04-6,325.8,51.0,sun,unchecked
+      site.txt,RA04-7,,47.0,,no reading
+
+      """
+    expect list_sheet(rainier + lines, "--lab --decimals 1")
+      == CommandResult { exit_code: 1, stdout: in_tenths }
   })
 }
 
@@ -716,6 +730,20 @@ test "each sheet in the list is its own site" with scenarios {
 
       """
     expect run_command("--lab ra04.txt iceland/he.txt") == CommandResult { stdout }
+
+    in_degrees = """
+      sheet,core,azimuth,plunge,method,note
+      ra04.txt,RA04-1,46,42,sun,checked
+      ra04.txt,RA04-2,7,36,sun,checked
+      ra04.txt,RA04-4,116,18,local,unchecked
+      ra04.txt,RA04-5,14,20,sun,checked
+      iceland/he.txt,"HE1,top",335,25,sun,checked
+      iceland/he.txt,"HE2-1""\",143,30,sun,checked
+      iceland/he.txt,HE3,354,35,chart,unchecked
+
+      """
+    expect run_command("--lab --decimals 0 ra04.txt iceland/he.txt")
+      == CommandResult { stdout: in_degrees }
   })
 }
 
@@ -792,6 +820,90 @@ test "without --lab, a second sheet is refused before any editor opens" with sce
     stderr = "orient: too many arguments for SHEET: expected 1 (see --help)\n"
     expect run_command(each("site other", "--no-edit site other"))
       == CommandResult { exit_code: 2, stderr }
+    expect read_file("site") == settings
+  })
+}
+
+test "the list has two decimals, unless it's asked for fewer" with scenarios {
+  with_tool(() => {
+    lines = """
+      C1 ? ? ? 85.15 plunge:-12.25
+      C2 ? ? ? 10.45 plunge:-0.04
+      C3 ? ? ? 10.44 plunge:-0.05
+      C4 ? ? ? 165.2 plunge:89.95
+      C5 ? ? ? 200.04 plunge:33.35
+
+      """
+    in_hundredths = """
+      sheet,core,azimuth,plunge,method,note
+      site.txt,C1,99.95,-12.25,chart,unchecked
+      site.txt,C2,25.25,-0.04,chart,unchecked
+      site.txt,C3,25.24,-0.05,chart,unchecked
+      site.txt,C4,180.00,89.95,chart,unchecked
+      site.txt,C5,214.84,33.35,chart,unchecked
+
+      """
+    in_tenths = """
+      sheet,core,azimuth,plunge,method,note
+      site.txt,C1,100.0,-12.3,chart,unchecked
+      site.txt,C2,25.3,0.0,chart,unchecked
+      site.txt,C3,25.2,-0.1,chart,unchecked
+      site.txt,C4,180.0,90.0,chart,unchecked
+      site.txt,C5,214.8,33.4,chart,unchecked
+
+      """
+    expect list_sheet(rainier + lines, each("--lab", "--lab --decimals 2"))
+      == CommandResult { stdout: in_hundredths }
+    expect run_command("--lab site.txt --decimals 1") == CommandResult { stdout: in_tenths }
+  })
+}
+
+test "a list in whole degrees is still worked out in hundredths" with scenarios {
+  with_tool(() => {
+    lines = """
+      W1 2026-07-14 9:42 123.5 27.81 plunge:2.5
+      W2 2026-07-14 9:42 123.5 27.82 plunge:-0.49
+      W3 2026-07-14 10:05 80 351 plunge:-0.5
+      W4 2026-07-14 ? ? 100.4 plunge:-89.5
+      W5 2026-07-14 ? ? 29.7 plunge:10.45
+
+      """
+    stdout = """
+      sheet,core,azimuth,plunge,method,note
+      site.txt,W1,,3,,rejected
+      site.txt,W2,46,0,sun,checked
+      site.txt,W3,7,-1,sun,checked
+      site.txt,W4,115,-90,chart,unchecked
+      site.txt,W5,45,10,chart,unchecked
+
+      """
+    expect list_sheet(rainier + lines, "--decimals 0 --lab")
+      == CommandResult { exit_code: 1, stdout }
+  })
+}
+
+test "the list never has an azimuth of 360, and rounds its two-decimal numbers" with scenarios {
+  with_tool(() => {
+    (decimals, cells) = each([(2, "359.95,10.45"), (1, "0.0,10.5"), (0, "0,10")])
+    expect list_sheet(settings + "a ? ? ? 355.949 plunge:10.449", "--lab --decimals {decimals}")
+      == CommandResult { stdout: "{list_heading}site.txt,a,{cells},chart,unchecked\n" }
+  })
+}
+
+test "any other number of decimals is refused" with scenarios {
+  with_tool(() => {
+    option = each("--decimals 3", "--decimals -1", "--decimals 1.5", "--decimals=", "--decimals")
+    result = list_sheet(good_sheet, "{option} --lab")
+    expect result.exit_code == 2 and result.stdout == "" and result.stderr.contains("--decimals")
+  })
+}
+
+test "without --lab, --decimals is refused before any editor opens" with scenarios {
+  with_editor(() => {
+    write_file("/tmp/typed", good_core)
+    operands = each("site", "--no-edit site", "site other")
+    expect run_command("--decimals {each(0..=2)} {operands}")
+      == CommandResult { exit_code: 2, stderr: "orient: --decimals needs --lab (see --help)\n" }
     expect read_file("site") == settings
   })
 }
