@@ -994,6 +994,34 @@ fn rows_by_hand(path: Str, drawn: [DrawnCore], printed: Str) -> List<Text> {
   rows
 }
 
+// Rounds a row's two angles, as the geologist used to in a spreadsheet, and leaves its other cells.
+fn rounded_row(row: Str, decimals: Int) -> Text {
+  [path, name, azimuth, plunge, method, note] = row.split(',').list() else panic("it has six cells")
+  rounded = rounded_cell(azimuth, decimals)
+  wrapped = if rounded.starts_with("360") { rounded_cell("0.00", decimals) } else { rounded }
+  "{path},{name},{wrapped},{rounded_cell(plunge, decimals)},{method},{note}"
+}
+
+// The first digit that's dropped decides whether the last one that's kept goes up.
+fn rounded_cell(cell: Str, decimals: Int) -> Text {
+  (whole, some(fraction)) = cell.trim_prefix("-").cut('.') else return cell
+  kept = "{whole}{fraction[..decimals]}".to_int() else panic("a cell holds a number")
+  size = if fraction[decimals] >= '5' { kept + 1 } else { kept }
+  sign = if cell.starts_with("-") and size > 0 { "-" } else { "" }
+  if decimals == 0 { "{sign}{size}" } else { "{sign}{size / 10}.{size % 10}" }
+}
+
+test "every azimuth and every plunge is rounded as it would be by hand" {
+  decimals = each(0, 1)
+  for hundredths in 0..36_000 {
+    azimuth = angles.azimuth_text(angles.Degrees.units(hundredths), decimals)
+    tilt = hundredths % 18_001 - 9000
+    plunge = angles.plunge_text(angles.Degrees.units(tilt), decimals)
+    expect ",,{azimuth},{plunge},,"
+      == rounded_row(",,{degrees(hundredths)},{signed_degrees(tilt)},,", decimals)
+  }
+}
+
 // A drawn list seldom has enough accepted cores for a local declination, so some are added.
 type AddedCount = Int where 0 <= it <= 6
 data DrawnSheet { added: AddedCount, cores: List<DrawnCore> }
@@ -1021,5 +1049,11 @@ test "the list is what each sheet's own report gives by hand" (sheets: [DrawnShe
     exit_code: u8 = if is_complete and not expected.any(row => row.contains(",,")) { 0 } else { 1 }
     expect run_command("--lab s0 s1")
       == CommandResult { exit_code, stdout: list_heading + expected.join("") }
+
+    for decimals in [0, 1] {
+      rounded = expected.map(row => rounded_row(row, decimals))
+      expect run_command("--lab --decimals {decimals} s0 s1")
+        == CommandResult { exit_code, stdout: list_heading + rounded.join("") }
+    }
   })
 }

@@ -39,3 +39,10 @@ cat > expected <<'END'
 100000 154.14,5.00,sun,checked
 END
 tail -n +2 out | cut -d, -f3- | LC_ALL=C sort | uniq -c | sed 's/^ *//' | diff expected -
+
+# In whole degrees, nothing changes but the angles.
+sed -e 's/,154\.14,/,154,/' -e 's/,5\.00,/,5,/' out > expected
+code=0
+"$PROGRAM" --lab --decimals 0 site.txt more*.txt > out || code=$?
+test "$code" = 1
+cmp expected out
