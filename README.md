@@ -90,6 +90,20 @@ every sheet has a core, and every core has an azimuth and a plunge, and 1 after 
 any sheet has a mistake or can't be read, there's no list, every sheet's own mistakes are listed,
 and the exit code is 2. It's also 2 if the list can't be printed.
 
+For a lab that takes fewer decimals, add `--decimals N`, as in `orient --lab --decimals 1 a.txt`.
+N is 0, 1 or 2, and is 2 if you leave the option out. Each azimuth and plunge is rounded from its
+two-decimal number to the nearest with N decimals, and one that's halfway goes away from zero. Zero
+has no sign, and an azimuth that would round up to 360 is printed as 0:
+
+| `--decimals` | Azimuths | Plunges |
+|-|-|-|
+| 2 | `6.85`, `359.95` | `42.00`, `-12.25`, `-0.04` |
+| 1 | `6.9`, `0.0` | `42.0`, `-12.3`, `0.0` |
+| 0 | `7`, `0` | `42`, `-12`, `0` |
+
+Only the printing changes, and everything is still worked out in hundredths. Any other N is refused
+with exit code 2, and so is `--decimals` without `--lab`. The report always has two decimals.
+
 ## What's proved
 
 Each of these holds for every input, in any run that isn't cut short.
@@ -148,6 +162,12 @@ Each of these holds for every input, in any run that isn't cut short.
   below it. When the sun gets a warning is only tested, and so is how each note is spelled.
 - A row's values are in the order shown above. The heading, and how a path or a name is quoted, are
   only tested.
+- Each azimuth and plunge is printed as the nearest number with the decimals that were asked for,
+  and halfway goes away from zero, except that 360 is printed as 0. So no azimuth in the list is 360
+  or more, and no plunge is outside -90 to 90. Without `--decimals`, they're printed unrounded, with
+  two. How the digits, the point and the sign are spelled is only tested.
+- The number of decimals changes no other cell, leaves no known angle empty and fills no unknown
+  one. It has no part in the exit code below.
 - There's a list exactly when every sheet can be read and has no mistake, and no name is in two of
   them. Otherwise there's a message for each sheet that can't be read and for each sheet's own
   mistakes. That every repeat is listed, with its line and the earlier sheet, is only tested.
@@ -182,6 +202,7 @@ Each of these holds for every input, in any run that isn't cut short.
 - The report's headings, counts and warnings, and the degrees east or west.
 - The lab's whole list, against a model that works it out from each sheet's printed report, and
   that a CSV reader gets back every path and name.
+- That a wrong `--decimals`, or one without `--lab`, is refused before any editor opens.
 - That an editor that fails or is killed leaves its draft, that the message says where an edit was
   kept, and that an edit that isn't UTF-8 leaves the sheet alone.
 - That a second person editing, a full disk and a save that hangs lose no edit, and that a power cut
