@@ -106,7 +106,9 @@ with exit code 2, and so is `--decimals` without `--lab`. The report always has 
 
 ## What's proved
 
-Each of these holds for every input, in any run that isn't cut short.
+Each of these holds for every input, unless the tool is killed or crashes. They share one gap: they
+start once the tool reads a sheet or opens the editor. That it gets that far, and that it
+understands a right command line and refuses a wrong one, is only tested.
 
 **Reading the sheet**
 
@@ -117,12 +119,10 @@ Each of these holds for every input, in any run that isn't cut short.
   only where the sheet has `?`.
 - A core has a plunge or a chosen compass exactly when its line gives one, and no plunge is outside
   -90 to 90. Any other word after the magnetic reading, or a second of either, is a mistake.
-- No core has a date outside 1900 to 2099. A word is a valid date exactly when Stet's own library
-  reads it as one in those years, and the core gets that date. That the library reads every real day
-  is only tested.
-- Otherwise these proofs stop at single values. Which words are valid angles, times and offsets, and
-  what they stand for, is only tested. So is which names are valid, which count as the same, and
-  which unusual line breaks make a comment a mistake.
+- No core has a date outside 1900 to 2099, and no date inside those years is refused for its year.
+- How a single word is read is only tested: which dates, angles, times and offsets are valid, and
+  what they stand for. So is which names are valid, which count as the same, and which unusual line
+  breaks make a comment a mistake.
 
 **Judging a core**
 
@@ -141,8 +141,7 @@ Each of these holds for every input, in any run that isn't cut short.
 - The values that are averaged are the accepted cores' implied declinations, once each. So striking
   out any other core never changes the mean, and there's no mean if none is accepted. The averaging
   itself is only tested.
-- A core's plunge and chosen compass change no azimuth, no verdict, no mean and nothing in the
-  report.
+- `plunge:` and `use:` never change a verdict, the mean or anything else in the report.
 
 **The report and the exit code**
 
@@ -160,14 +159,14 @@ Each of these holds for every input, in any run that isn't cut short.
 - A rejected core has no azimuth, unless its compass was chosen.
 - Each core's compass and note follow the table above, and its azimuth and method follow the rules
   below it. When the sun gets a warning is only tested, and so is how each note is spelled.
-- A row's values are in the order shown above. The heading, and how a path or a name is quoted, are
-  only tested.
+- A row's values are in the order shown above. That its path and name are written out whole, with
+  the right quotes, is only tested. So is the heading.
 - Each azimuth and plunge is printed as the nearest number with the decimals that were asked for,
   and halfway goes away from zero, except that 360 is printed as 0. So no azimuth in the list is 360
   or more, and no plunge is outside -90 to 90. Without `--decimals`, they're printed unrounded, with
   two. How the digits, the point and the sign are spelled is only tested.
-- The number of decimals changes no other cell, leaves no known angle empty and fills no unknown
-  one. It has no part in the exit code below.
+- The number of decimals never changes which cores get an azimuth or a plunge, any other cell, or
+  the exit code.
 - There's a list exactly when every sheet can be read and has no mistake, and no name is in two of
   them. Otherwise there's a message for each sheet that can't be read and for each sheet's own
   mistakes. That every repeat is listed, with its line and the earlier sheet, is only tested.
@@ -176,18 +175,21 @@ Each of these holds for every input, in any run that isn't cut short.
 
 **Editing**
 
-- What's written to the sheet is exactly what the editor handed back, and the save is conditional on
-  the sheet still being as it was when the editor opened. A program other than this one that writes
-  in the instant between that check and the save can still be overwritten.
-- A sheet is never replaced by, or created with, nothing but white space or a byte-order mark. If
-  the editor exits with 0 and has changed the text to that, no copy is made and there's no report.
-- If it exits with 0 and hands back any other changed text, that's saved to the sheet, saved to
-  another file or printed on standard error.
-- Such a text is always offered to the sheet if it has no U+FFFD. Which others are is only tested.
-- Before the save starts, the tool tries to put a spare copy of the edit in another file. That's
-  only removed once the sheet has the edit.
-- What's checked is the text that the editor handed back, and only after it has been saved to the
-  sheet, or the sheet has been read again and found to hold it.
+Here, your *edit* is what your editor has saved, as UTF-8, by the time that its command exits with
+0. So the command has to wait for you, as `code --wait` does. Anything saved later isn't seen.
+
+- Only your edit is ever written to the sheet, and only if the sheet is still as it was when the
+  editor opened. Another program that writes in the instant between that check and the save can
+  still be overwritten.
+- A sheet is never replaced or created with nothing but white space or a byte-order mark. If you
+  empty the text, no copy is made and there's no report.
+- Any other change is saved to the sheet, kept in another file or printed on standard error. The
+  tool always tries the sheet, unless the edit has U+FFFD, the mark for an unreadable character.
+  Whether it tries then is only tested.
+- Before saving, the tool tries to put a spare copy of your edit in another file, and only removes
+  that once the sheet has the edit. Such files get random names, so that one doesn't overwrite
+  another, but that isn't proved.
+- The report is on your edit, and only comes once the sheet holds it.
 - With `--no-edit` or `--lab`, no editor is opened and no file is written.
 
 ## What's only tested
@@ -199,7 +201,8 @@ Each of these holds for every input, in any run that isn't cut short.
   numbers at the edges of ranges and roundings.
 - The wording of mistakes and how their line numbers are printed. That a good line isn't listed
   along with the bad ones is tested against a plain reader, on sheets that are damaged anywhere.
-- The report's headings, counts and warnings, and the degrees east or west.
+- The report's headings, counts and warnings, the tolerance and the sheet's declination under its
+  table, and the degrees east or west.
 - The lab's whole list, against a model that works it out from each sheet's printed report, and
   that a CSV reader gets back every path and name.
 - That a wrong `--decimals`, or one without `--lab`, is refused before any editor opens.
