@@ -701,6 +701,51 @@ test "a doubtful sun or a missing reading leaves the azimuth empty" with scenari
   })
 }
 
+test "a sun that wasn't up gives no azimuth, even if it was chosen" with scenarios {
+  with_tool(() => {
+    lines = """
+      A 2026-07-14 1:30 123.5 ? plunge:4 use:sun
+      B 2026-07-14 13:30 123.5 ? plunge:5 use:sun
+
+      """
+    stdout = """
+      sheet,core,azimuth,plunge,method,note
+      site.txt,A,,4.00,,sun warning
+      site.txt,B,132.71,5.00,sun,chosen
+
+      """
+    expect list_sheet(rainier + lines) == CommandResult { exit_code: 1, stdout }
+  })
+}
+
+test "at night, only an accepted core gets the sun's azimuth" with scenarios {
+  with_tool(() => {
+    lines = """
+      A 2026-07-14 1:30 123.5 118 plunge:4 use:sun
+      B 2026-07-14 1:30 123.5 118 plunge:5
+      C 2026-07-14 1:30 123.5 118 plunge:6 use:magnetic
+      D 2026-07-14 1:30 123.5 293 plunge:7 use:sun
+      E 2026-07-14 1:30 123.5 293 plunge:8
+      F 2026-07-14 1:30 ? 118 plunge:9 use:sun
+      G 2026-07-14 10:31 201 97 plunge:10 use:sun
+
+      """
+    stdout = """
+      sheet,core,azimuth,plunge,method,note
+      site.txt,A,,4.0,,sun warning
+      site.txt,B,,5.0,,rejected
+      site.txt,C,132.8,6.0,chart,chosen
+      site.txt,D,307.8,7.0,sun,chosen
+      site.txt,E,307.8,8.0,sun,checked
+      site.txt,F,,9.0,,no reading
+      site.txt,G,134.6,10.0,sun,chosen
+
+      """
+    expect list_sheet(rainier + lines, "--lab --decimals 1")
+      == CommandResult { exit_code: 1, stdout }
+  })
+}
+
 test "each sheet in the list is its own site" with scenarios {
   with_tool(() => {
     american = """
