@@ -41,6 +41,14 @@ pub fn rows(given: Sheet) -> List<Row> {
     }
   }
 
+  // Nor does it get one from a sun that had set, unless the other compass bears it out.
+  claim every at, core in given.cores {
+    finding = cores.assess(given.site, core)
+    if finding.sun is some(seen) and seen.elevation < -1.0 and finding.verdict is not :accepted(_) {
+      result[at].bearing?.method is not some(:sun)
+    }
+  }
+
   // Each row follows from that core's finding, and from the survey of this sheet's cores alone.
   claim if given.cores.map(core => cores.assess(given.site, core)) returns findings {
     result == findings.map(finding => row(given.site, survey(findings), finding))
