@@ -19,6 +19,8 @@
 13. The number of decimals never changes which cores get an azimuth or a plunge, their methods and
     notes, or the exit code.
 14. Without `--decimals`, the lab's list has two decimals. The report always does.
+15. The lab never gets a sun azimuth from a time when the sun was below the horizon, unless that
+    core is accepted.
 
 ## Other rules
 - Azimuths are worked in hundredths of a degree, so the verdict follows from the printed numbers.

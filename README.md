@@ -66,10 +66,12 @@ Every core gets a row, in the order given, and what's unknown is left empty:
     site.txt,RA04-4,6.85,18.00,local,unchecked
 
 A core has a sun reading if it has a date, a time and a shadow angle. A site is *in doubt* if it has
-a rejected core, and at least as many rejected as accepted. The first line that fits decides:
+a rejected core, and at least as many rejected as accepted. The sun was *below the horizon* if the
+report warns so, which is from more than 1 degree below. The first line that fits decides:
 
 | The core | Compass | Note |
 |-|-|-|
+| has `use:sun` and a sun reading, isn't accepted, and its sun was below the horizon | none | `sun warning` |
 | has `use:`, and that compass's reading | that one | `chosen` |
 | has `use:` without that reading, or has neither reading | none | `no reading` |
 | is accepted | sun | `checked` |
@@ -157,8 +159,10 @@ understands a right command line and refuses a wrong one, is only tested.
 - Unless printing fails, every core of every sheet has exactly one row, in order, with its sheet's
   path and its own name and plunge. A sheet's rows are worked out from that sheet alone.
 - A rejected core has no azimuth, unless its compass was chosen.
+- No core's azimuth is from a sun that's worked out to be more than 1 degree below the horizon,
+  unless that core is accepted.
 - Each core's compass and note follow the table above, and its azimuth and method follow the rules
-  below it. When the sun gets a warning is only tested, and so is how each note is spelled.
+  below it. When the report gives a warning is only tested, and so is how each note is spelled.
 - A row's values are in the order shown above. That its path and name are written out whole, with
   the right quotes, is only tested. So is the heading.
 - Each azimuth and plunge is printed as the nearest number with the decimals that were asked for,

@@ -82,10 +82,13 @@ fn survey(findings: [Finding]) -> Survey {
 fn row(site: Site, overall: Survey, finding: Finding) -> Row {
   spec has_sun = finding.true_azimuth is not none
   spec has_magnetic = finding.core.magnetic is not none
+  spec was_dark = finding.sun is some(position) and position.elevation < -1.0
 
   // The first of these that fits decides.
   claim if finding.core.chosen is some(compass) {
-    if (compass is :sun and has_sun) or (compass is :magnetic and has_magnetic) {
+    if compass is :sun and has_sun and was_dark and finding.verdict is not :accepted(_) {
+      is_settled(result, none, :sun_warning)
+    } else if (compass is :sun and has_sun) or (compass is :magnetic and has_magnetic) {
       is_settled(result, compass, :chosen)
     } else {
       is_settled(result, none, :no_reading)
@@ -118,13 +121,17 @@ fn row(site: Site, overall: Survey, finding: Finding) -> Row {
   core = finding.core
   by_sun = finding.true_azimuth.map(azimuth => Bearing { azimuth, method: :sun })
   by_needle = core.magnetic.map(reading => magnetic_bearing(site, overall, reading))
+  warning = if finding.sun is some(seen) { report.sun_warning(seen) } else { none }
+  is_accepted = finding.verdict is :accepted(_)
+  is_impossible = warning is some(:below_horizon) and not is_accepted
   (bearing, note): (Bearing?, Note) = match (core.chosen, by_sun, by_needle) {
+    (some(:sun), some(_), _) if is_impossible => (none, :sun_warning)
     (some(:sun), some(chosen), _) | (some(:magnetic), _, some(chosen)) => (chosen, :chosen)
     (some(_), _, _) | (none, none, none) => (none, :no_reading)
-    _ if finding.verdict is :accepted(_) => (by_sun, :checked)
+    _ if is_accepted => (by_sun, :checked)
     _ if finding.verdict is :rejected(_) => (none, :rejected)
     _ if overall.is_in_doubt => (none, :site_in_doubt)
-    (none, some(_), _) if has_warning(finding) => (none, :sun_warning)
+    (none, some(_), _) if warning is not none => (none, :sun_warning)
     else => (by_sun else by_needle, :unchecked)
   }
 
@@ -149,8 +156,4 @@ fn magnetic_bearing(site: Site, overall: Survey, reading: Azimuth) -> Bearing {
     some(mean) => Bearing { azimuth: normalize(reading + mean), method: :local }
     none => Bearing { azimuth: normalize(reading + site.declination), method: :chart }
   }
-}
-
-fn has_warning(finding: Finding) -> Bool {
-  finding.sun is some(position) and report.sun_warning(position) is not none
 }

@@ -20,13 +20,21 @@ fn judged(accepted: Size, rejected: Size) -> List<Text> {
   List.filled(accepted, Text(accepted_core)) + List.filled(rejected, Text(rejected_core))
 }
 
-test "a chosen compass is used, whatever the verdict, the doubt or the warning" {
+test "a chosen compass is used, whatever the verdict or the doubt" {
   others = each(judged(0, 0), judged(0, 2))
   expect outcome(each(accepted_core, rejected_core, sun_only) + " use:sun", others)
     == "154.14 sun chosen"
-  expect outcome(night_only + " use:sun", others).ends_with(" sun chosen")
   expect outcome(accepted_core + " use:magnetic", others) == "153.00 chart chosen"
   expect outcome(rejected_core + " use:magnetic", others) == "104.00 chart chosen"
+}
+
+test "a sun that's chosen at night is only used if the core is accepted" {
+  others = each(judged(0, 0), judged(3, 0), judged(0, 2))
+  at_night = "1994-05-23 4:09 68 0"
+  expect outcome(each(night_only, at_night) + " use:sun", others) == "sun warning"
+  expect outcome(at_night + " use:sun", others, tolerance: "180").ends_with(" sun chosen")
+  expect outcome(at_night + " use:magnetic", others).ends_with(" chosen")
+  expect outcome("1994-05-23 4:09 ? 0 use:sun", others) == "no reading"
 }
 
 test "the other compass never stands in for a chosen one" {

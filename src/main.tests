@@ -684,6 +684,8 @@ test "a doubtful sun or a missing reading leaves the azimuth empty" with scenari
       KI-5 2026-05-17 02:30 ? 360 plunge:50
       KI-6 2026-05-17 ? 50 120 use:sun
       KI-7 2026-05-17 09:00 50 ? plunge:70 use:magnetic
+      KI-8 2026-05-17 05:44:10 10 ? plunge:80 use:sun
+      KI-9 2026-05-17 05:45:00 30 ? plunge:90 use:sun
 
       """
     stdout = """
@@ -695,6 +697,8 @@ test "a doubtful sun or a missing reading leaves the azimuth empty" with scenari
       site.txt,KI-5,9.50,50.00,chart,unchecked
       site.txt,KI-6,,,,no reading
       site.txt,KI-7,,70.00,,no reading
+      site.txt,KI-8,,80.00,,sun warning
+      site.txt,KI-9,279.01,90.00,sun,chosen
 
       """
     expect list_sheet(kilauea + lines) == CommandResult { exit_code: 1, stdout }
@@ -1014,7 +1018,9 @@ fn rows_by_hand(path: Str, drawn: [DrawnCore], printed: Str) -> List<Text> {
     [name, _, true_azimuth, ..] = line.words().list() else panic("a row has six columns")
     has_sun = core.watch != :unread and core.shadow is not none
     has_magnetic = core.magnetic() is not none
+    is_impossible = line.contains("below the horizon") and not line.contains("accepted")
     (compass, note) = match core.chosen {
+      some(:sun) if has_sun and is_impossible => ("", "sun warning")
       some(:sun) if has_sun => ("sun", "chosen")
       some(:magnetic) if has_magnetic => ("magnetic", "chosen")
       some(_) => ("", "no reading")

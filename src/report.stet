@@ -103,7 +103,7 @@ fn row(finding: Finding) -> List<Text> {
     azimuth_cell(finding.true_azimuth),
     azimuth_cell(finding.corrected_magnetic),
     disagreement,
-    if warning is some(text) { "{verdict} (warning: {text})" } else { verdict },
+    if warning is some(given) { "{verdict} (warning: {given.text})" } else { verdict },
   ]
 }
 
@@ -120,9 +120,14 @@ fn gaps(core: Core) -> List<Text> {
   names
 }
 
-pub fn sun_warning(position: sun.Position) -> Str? {
-  if position.elevation < lowest_visible_elevation { return "the sun was below the horizon" }
-  if position.elevation > highest_reliable_elevation { return "the sun was almost overhead" }
+pub table SunWarning | text: Str {
+  below_horizon      | "the sun was below the horizon"
+  almost_overhead    | "the sun was almost overhead"
+}
+
+pub fn sun_warning(position: sun.Position) -> SunWarning? {
+  if position.elevation < lowest_visible_elevation { return :below_horizon }
+  if position.elevation > highest_reliable_elevation { return :almost_overhead }
   none
 }
 

@@ -58,7 +58,7 @@ test "a doubtful sun is pointed out, and doesn't change the verdict" {
 }
 
 fn warning_at(elevation: F64) -> Text? {
-  Text(try sun_warning(sun.Position { azimuth: 0, elevation }))
+  Text(try sun_warning(sun.Position { azimuth: 0, elevation })?.text)
 }
 
 test "a sun that's exactly at a limit gets no warning" {
