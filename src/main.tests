@@ -289,10 +289,15 @@ test "an edit is saved and then checked" with scenarios {
   })
 }
 
-test "a sheet that's left as it was is still checked" with scenarios {
+const wait_advice = "The editor has to wait for you, as `code --wait` does."
+  + " Anything that it saves later is in the temporary folder, /tmp"
+
+const unchanged_notice = "orient: the sheet wasn't changed in the editor. {wait_advice}\n"
+
+test "a sheet that's left as it was is still checked, with a word about waiting" with scenarios {
   with_editor(() => {
     write_file("site", good_sheet)
-    expect edit_by_typing("") == CommandResult { stdout: good_report }
+    expect edit_by_typing("") == CommandResult { stdout: good_report, stderr: unchanged_notice }
   })
 }
 
@@ -564,7 +569,7 @@ test "a power cut at any moment leaves the old sheet or the new one" with scenar
 test "a new sheet starts from the template, and is only created if it's changed" with scenarios {
   with_editor(() => {
     scenarios.remove_file("site")
-    stderr = "orient: nothing was filled in, so site wasn't created\n"
+    stderr = "orient: nothing was filled in, so site wasn't created. {wait_advice}\n"
     expect edit_by_typing("") == CommandResult { exit_code: 2, stderr }
     expect read_file("site") is none
 

@@ -55,6 +55,20 @@ expect_text err 'the edit was empty'
 test ! -s out
 rmdir drafts
 
+# An editor that doesn't wait is pointed out, with the folder that it would save in later.
+mkdir late
+echo 'dirname "$1" > folder' > editor
+expect_exit 0 env TMPDIR="$PWD/late" VISUAL='sh editor' "$PROGRAM" site.txt
+expect_text out 'Cores: 4 accepted, 0 rejected, 0 incomplete'
+expect_text err 'code --wait'
+test "$(sed 's/.*the temporary folder, //' err)" = "$(cat folder)"
+
+# If that can't be said, the report and its exit code still stand.
+if [ -w /dev/full ]; then
+  expect_exit 0 env VISUAL=true sh -c '"$PROGRAM" site.txt 2> /dev/full'
+  expect_text out 'Cores: 4 accepted, 0 rejected, 0 incomplete'
+fi
+
 # The lab's list reads sheets from anywhere, and one that's lost isn't a success.
 mkdir trip
 { grep = site.txt; echo 'HE-1 ? ? ? 10 plunge:5'; } > trip/he.txt
