@@ -86,6 +86,10 @@ pub fn edit_sheet(path: Path) -> Text {
     }
   }
 
+  // A report never passes for one on an edit that didn't arrive. If the sheet wasn't saved, then
+  // something is said, either here or by the failure.
+  claim if succeeds { save returned _ or Log.line called }
+
   // No other file is written.
   claim before rescue(file, _) { last spare_path returned spare and file == spare }
   claim never uses files except [files.read, user.any_editor, save, rescue]

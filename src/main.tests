@@ -301,6 +301,23 @@ test "a sheet that's left as it was is still checked, with a word about waiting"
   })
 }
 
+test "an unchanged text adds the notice to what --no-edit gives, and nothing else" (
+  drawn: List<DrawnCore>,
+  ending: Text,
+) with scenarios {
+  var sheet = Text(each("", settings, good_sheet))
+  for index, core in drawn { sheet.add("c{index} {core.readings()}\n") }
+  sheet.add(each<Text>("", ending))
+
+  with_editor(() => {
+    checked = check_sheet(sheet)
+    expect not checked.stderr.contains(wait_advice)
+    expect edit_by_typing("")
+      == CommandResult { ..checked, stderr: unchanged_notice + checked.stderr }
+    expect read_file("site") == sheet and temporary_files().is_empty()
+  })
+}
+
 test "an edit is saved even if it has mistakes, and such a sheet can be opened again"
     with scenarios {
   with_editor(() => {
@@ -503,8 +520,21 @@ test "a sheet that changes under an editor that saves nothing gets no report" wi
 
     expect process.wait_for_exit(1m) == 2
     expect process.stdout() == ""
-    expect process.stderr().starts_with("orient: site was changed by something else")
+    expect process.stderr()
+      .starts_with("{unchanged_notice}orient: site was changed by something else")
     expect read_file("site") == with_bad_core
+  })
+}
+
+test "the notice comes even if the sheet is removed meanwhile" with scenarios {
+  with_editor(() => {
+    write_file("/tmp/typed", "")
+    process = start_command("site")
+    scenarios.wait(10s)
+    scenarios.remove_file("site")
+
+    expect process.wait_for_exit(1m) == 2
+    expect process.stderr() == "{unchanged_notice}orient: \"site\": no such file or folder\n"
   })
 }
 
