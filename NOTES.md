@@ -62,6 +62,9 @@
   listed.
 - A sheet that something else changed while the editor was open gets no report, even if I changed
   nothing myself.
+- The advice that the editor has to wait comes whenever it exits with 0 and the text is unchanged.
+  That's before any other message, even one that the sheet was changed or removed meanwhile. For an
+  untouched template, it's at the end of the message that nothing was created.
 - If the editor fails after saving, or the sheet can't be saved, the edit is left in the temporary
   folder, and the message names the file. If that can't be written, it's printed on standard error.
   An editor that fails leaves its draft even if it emptied it.

@@ -33,6 +33,20 @@ the copy of the edit that's kept aside. The sheet is then left alone, except whe
 for UTF-8: if it's UTF-16 with no byte-order mark, or if each word with such a character looks like
 one with a U+FFFD that the sheet already had. That's saved with no message.
 
+## Finding work that didn't reach the sheet
+
+Your editor works on a copy in the temporary folder, which is `$TMPDIR` or else `/tmp`. Its command
+has to wait until you're done, as `code --wait` does. If it closes with the text unchanged, the tool
+says so on standard error and names that folder.
+
+What you save after the command has returned, or what you saved before the terminal was closed, is
+left in that folder. The tool doesn't look for it. This lists such files, newest first:
+
+    ls -lt "${TMPDIR:-/tmp}" | grep -e 'tmp-.*-draft\.txt' -e 'orient-.*\.txt'
+
+Their names don't say which sheet they're from, so open them, and copy what you need into the sheet.
+Do it soon, since many systems empty that folder when they restart.
+
 ## The sheet
 
     latitude = 46.8529     # north is positive
@@ -194,6 +208,7 @@ Here, your *edit* is what your editor has saved, as UTF-8, by the time that its 
   that once the sheet has the edit. Such files get random names, so that one doesn't overwrite
   another, but that isn't proved.
 - The report is on your edit, and only comes once the sheet holds it.
+- If nothing was saved to the sheet, there's a message. Its wording is only tested.
 - With `--no-edit` or `--lab`, no editor is opened and no file is written.
 
 ## What's only tested

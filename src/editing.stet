@@ -4,6 +4,7 @@ import codec
 import exec
 import file_changes
 import io
+import system
 import user
 
 // What a sheet that doesn't exist yet starts as.
@@ -112,12 +113,22 @@ pub fn edit_sheet(path: Path) -> Text {
   if edited != original {
     save(path, opened, edited)
   } else if opened.bytes is none {
-    fail NotSaved { message: "nothing was filled in, so {path} wasn't created" }
-  } else if io.read(path) != edited.bytes {
-    fail NotSaved { message: "{changed_meanwhile(path)}, so it wasn't checked" }
+    fail NotSaved { message: "nothing was filled in, so {path} wasn't created. {wait_advice()}" }
+  } else {
+    notice = "orient: the sheet wasn't changed in the editor. {wait_advice()}"
+    Log.line(system.unquoted_line(notice))
+    if io.read(path) != edited.bytes {
+      fail NotSaved { message: "{changed_meanwhile(path)}, so it wasn't checked" }
+    }
   }
 
   edited
+}
+
+// An editor that returned at once looks just like one that was closed with no change.
+fn wait_advice() -> Text {
+  "The editor has to wait for you, as `code --wait` does."
+    + " Anything that it saves later is in the temporary folder, {io.temp_folder()}"
 }
 
 // `user.any_editor` turns bytes that aren't UTF-8 into replacement characters, and doesn't say so.
