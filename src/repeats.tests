@@ -11,8 +11,14 @@ fn repeats_in(sources: [Source]) -> List<Text> {
 }
 
 test "names are compared as they are within a sheet" {
-  name = each("é1", "É1", "e\u{301}1", "é\u{200b}1")
+  name = each("é1", "É1", "e\u{301}1", "é\u{200b}1", "\u{9f}é1", "e\u{2800}\u{301}1")
   expect repeats_in([source("a", ["é1"]), source("b", ["e1", name])])
+    == ["b:7: core {name} is already on line 6 of a"]
+}
+
+test "two sheets may each have their own dash in the same name" {
+  (first, name) = (each("a-1", "a\u{2010}1"), each("a-1", "a\u{2015}1", "a\u{2212}1"))
+  expect repeats_in([source("a", [first]), source("b", ["a1", name])])
     == ["b:7: core {name} is already on line 6 of a"]
 }
 

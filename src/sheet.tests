@@ -76,18 +76,79 @@ fn chars_with(property: Str) -> List<Char> {
   chars
 }
 
-fn unseen_chars() -> List<Char> {
+fn ignorable_chars() -> List<Char> {
   chars_with("White_Space") + chars_with("Default_Ignorable_Code_Point")
 }
+
+const control_chars_and_blank_cell = chars_with("Cc") + ['\u{2800}']
+const dashes = "-\u{2010}\u{2011}\u{2012}\u{2013}\u{2014}\u{2015}\u{2212}".char_list()
+
+fn unseen_chars() -> List<Char> { ignorable_chars() + control_chars_and_blank_cell }
 
 // Each line would repeat the first core, be a comment or lack a name, but for what's put in it.
 test "no character that doesn't show adds a core to a sheet" {
   (before, after) =
     each([("", "é1"), ("e", "\u{301}1"), ("É", "1"), ("é1", ""), ("", "#b"), ("", "")])
-  for unseen in unseen_chars() {
+  for unseen in if after == "#b" { ignorable_chars() } else { unseen_chars() } {
     sheet = parse("{settings}é1 ? ? ? ?\n{before}{unseen}{after} ? ? ? ?") catch _ { continue }
     expect sheet.cores.map(core => core.name) == ["é1"]
   }
+}
+
+// Such a name is neither blank nor a repeat. NOTES.md asks whether it should be a mistake.
+test "a name may have a # after a control character or a blank Braille cell" {
+  for unseen in control_chars_and_blank_cell.filter(c => not c.is_space()) {
+    expect parse("{settings}{unseen}#b ? ? ? ?").cores[0].name == "{unseen}#b"
+    expect mistakes_in("{settings}{unseen}#b ? ? ? ?\n\u{1}{unseen}#B ? ? ? ?")
+      == ["7: core \u{1}{unseen}#B is already on line 6"]
+  }
+}
+
+test "of all characters, just the unseen ones count as nothing, and just the dashes as a hyphen" {
+  unseen = Set.of(unseen_chars())
+  (plain, hyphenated) = (values.core_key("a1"), values.core_key("a-1"))
+  for code in 0..=0x10ffff {
+    c = Char.of(u32(code)) else continue
+    key = values.core_key("a{c}1")
+    expect (key == plain) == unseen.has(c) and (key == hyphenated) == dashes.has(c)
+  }
+}
+
+test "letters that only look alike, and Turkish dotted and dotless i, make different names" {
+  (name, other) = each([("A1", "\u{410}1"), ("IŞIK", "ışık"), ("İz", "iz"), ("iz", "ız")])
+  expect parse("{settings}{name} ? ? ? ?\n{other} ? ? ? ?").cores.size == 2
+}
+
+// Puts a character that doesn't show into a name.
+data Slip { at: u8, is_control: Bool, pick: u16 }
+
+fn retyped(name: Str, slips: [Slip]) -> Text {
+  var chars = name.char_list()
+  for slip in slips {
+    choices = if slip.is_control { control_chars_and_blank_cell } else { ignorable_chars() }
+    typed = choices[Int(slip.pick) % choices.size]
+    if typed.is_space() and Int(typed) < 0x80 { continue }  // That would end the word.
+    chars.insert(Int(slip.at) % (chars.size + 1), typed)
+  }
+
+  chars.map(c => "{c}").join("")
+}
+
+test "however two copies of a name are retyped, the second is refused" (
+  picks: [u8; 4],
+  first: List<Slip>,
+  second: List<Slip>,
+) {
+  dash = picks.map(pick => dashes[Int(pick) % dashes.size])
+  name = retyped("Ré{dash[0]}4{dash[1]}1", first)
+  other = retyped("RE\u{301}{dash[2]}4{dash[3]}1", second)
+  expect mistakes_in("{settings}{name} ? ? ? ?\n{other} ? ? ? ?")
+    == ["7: core {other} is already on line 6"]
+}
+
+test "a name with nothing that shows is a mistake" (slips: List<Slip>) {
+  expect mistakes_in("{settings}{retyped("\u{2800}", slips)} ? ? ? ?")
+    == ["6: this line starts with a character that doesn't show, which should be deleted"]
 }
 
 // Persian, for one, is spelled with a zero-width non-joiner.
@@ -270,9 +331,14 @@ fn is_valid_setting(name: Str, value: Str) -> Bool {
   }
 }
 
+fn without_ignorables(name: Str) -> Text {
+  unicode.split_where(name, c => c.is_space() or unicode.is_default_ignorable(c)).join("")
+}
+
 fn as_seen(name: Str) -> Text {
-  parts = unicode.split_where(name, c => c.is_space() or unicode.is_default_ignorable(c))
-  unicode.name_key(parts.join(""))
+  shown =
+    unicode.split_where(without_ignorables(name), c => control_chars_and_blank_cell.has(c)).join("")
+  unicode.name_key(unicode.split_where(shown, c => dashes.has(c)).join("-"))
 }
 
 // Returns whether the words are a setting or a core that can be understood.
@@ -291,7 +357,7 @@ fn Understood.add(edit self, line_number: Int, words: [Str]) -> Bool {
     return false
   }
 
-  if as_seen(name).is_empty() or as_seen(name).starts_with("#") { return false }
+  if as_seen(name).is_empty() or without_ignorables(name).starts_with("#") { return false }
   is_new = @cores.all(core => as_seen(core.name) != as_seen(name))
   core = Core {
     name,
