@@ -1,5 +1,10 @@
 # Notes
 
+## Open questions
+- Should a name be a mistake if only a control character or a blank Braille cell comes before its
+  `#`? It is after a no-break space, since the line looks like a comment. But a sheet with no repeat
+  and no blank name has to keep its report, so for now such a line is a core.
+
 ## Rules that must always hold
 1. Every azimuth that I'm shown is at least 0 and less than 360, even after rounding.
 2. A disagreement is the smaller angle between the two azimuths, and never above 180.
@@ -21,6 +26,8 @@
 14. Without `--decimals`, the lab's list has two decimals. The report always does.
 15. The lab never gets a sun azimuth from a time when the sun was below the horizon, unless that
     core is accepted.
+16. No core counts twice under names that differ only by their dashes (`-`, U+2010 to U+2015 and
+    U+2212), or by characters that don't show.
 
 ## Other rules
 - Azimuths are worked in hundredths of a degree, so the verdict follows from the printed numbers.
@@ -37,14 +44,13 @@
   any bad date gives those years.
 - A time may have seconds. An offset is whole hours, or hours and minutes, and is less than a day.
 - All five settings are required, and they may come anywhere in the sheet. They cover every core.
-- Setting something twice is a mistake. So is naming a core twice, even in another case, or with
-  characters that don't show, such as a zero-width or no-break space.
+- Setting something twice is a mistake.
 - A core's name is one word of any length, with no `=`. Every row is padded to the longest name.
 - `plunge:` and `use:` are in lower case, with no space after the colon. `use:?` is a mistake, and
   so is a second `plunge:`, even after `plunge:?`. A plunge that's halfway between two hundredths is
   rounded away from zero, as a declination is.
 - A comment starts at a word that begins with `#`. It's a mistake if a name doesn't show at all, or
-  if `#` is the first of it that does.
+  if it has only spaces or Unicode's default ignorable characters before a `#`.
 - A line ends with LF or CR LF. Any other line break inside a comment, such as a lone CR, is a
   mistake, since an editor may show the rest of the comment as a line of its own.
 - A sheet with any mistake gets no report. A core with a gap isn't a mistake: it's neither accepted

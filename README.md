@@ -63,6 +63,18 @@ Angles are in decimal degrees, dates are from 1900 to 2099, times are on the 24-
 is a gap. The shadow angle runs clockwise from the shadow to the core's direction, so the true
 azimuth is the sun's azimuth, plus 180, plus the shadow angle.
 
+Naming a core twice is a mistake, in one sheet or across several. Names are printed as you wrote
+them, but these don't make one name differ from another:
+
+- Upper and lower case.
+- The kind of dash. U+2010 to U+2015 and the minus sign U+2212 count as `-`.
+- Characters that don't show, such as a zero-width or no-break space, a control character (U+0000 to
+  U+001F and U+007F to U+009F) or the blank Braille cell (U+2800). A name with nothing else is a
+  mistake.
+
+Letters that only look alike, such as Latin and Cyrillic A, stay different. So do Turkish dotted and
+dotless i, which makes `IŞIK-1` and `ışık-1` two cores. Such a repeat isn't noticed.
+
 After its magnetic reading, a core may have two more words, in either order and once each. They
 never change a verdict, the mean or the report.
 
@@ -218,6 +230,8 @@ Here, your *edit* is what your editor has saved, as UTF-8, by the time that its 
 - The circular mean, against a plain model.
 - Reading single values, on examples, on every short spelling from a few characters, and on long
   numbers at the edges of ranges and roundings.
+- Which names count as the same, with each of Unicode's characters, and on drawn mixes of dashes and
+  characters that don't show.
 - The wording of mistakes and how their line numbers are printed. That a good line isn't listed
   along with the bad ones is tested against a plain reader, on sheets that are damaged anywhere.
 - The report's headings, counts and warnings, the tolerance and the sheet's declination under its

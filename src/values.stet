@@ -90,13 +90,21 @@ pub fn utc_offset(text: Str) -> time.Offset? {
   if is_behind { -minutes } else { minutes }
 }
 
-// Returns what a core's name is compared by, which leaves out its case and the characters that
-// don't show. Returns none if what shows is nothing, or looks like the start of a comment.
+// Returns what a core's name is compared by, which leaves out its case, the kind of each dash and
+// the characters that don't show. Returns none if nothing shows, or if it's a comment in disguise.
 pub fn core_key(name: Str) -> Text? {
+  if name.chars.first_where(c => not is_ignorable(c)) == '#' { return none }
+
   var visible = ""
   for c in name.chars {
-    if not c.is_space() and not unicode.is_default_ignorable(c) { visible.push_char(c) }
+    match c {
+      '\u{0}'..='\u{1f}' | '\u{7f}'..='\u{9f}' | '\u{2800}' => {}  // controls and blank Braille
+      '\u{2010}'..='\u{2015}' | '\u{2212}' => visible.push('-')
+      else => if not is_ignorable(c) { visible.push_char(c) }
+    }
   }
 
-  if visible.is_empty() or visible.starts_with("#") { none } else { unicode.name_key(visible) }
+  if visible.is_empty() { none } else { unicode.name_key(visible) }
 }
+
+fn is_ignorable(c: Char) -> Bool { c.is_space() or unicode.is_default_ignorable(c) }
