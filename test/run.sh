@@ -69,6 +69,18 @@ if [ -w /dev/full ]; then
   expect_text out 'Cores: 4 accepted, 0 rejected, 0 incomplete'
 fi
 
+expect_mode() {
+  mode=$(ls -ld "$1" | cut -c1-10)
+  [ "$mode" = "$2" ] || { echo "expected $1 to be $2, but it's $mode"; exit 1; }
+}
+
+# Colleagues can read a new sheet.
+echo 'cat site.txt > "$1"' > editor
+(umask 002; expect_exit 0 env VISUAL='sh editor' "$PROGRAM" shared.txt)
+expect_mode shared.txt -rw-rw-r--
+(umask 022; expect_exit 0 env VISUAL='sh editor' "$PROGRAM" readable.txt)
+expect_mode readable.txt -rw-r--r--
+
 # The lab's list reads sheets from anywhere, and one that's lost isn't a success.
 mkdir trip
 { grep = site.txt; echo 'HE-1 ? ? ? 10 plunge:5'; } > trip/he.txt
