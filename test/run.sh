@@ -69,9 +69,10 @@ if [ -w /dev/full ]; then
   expect_text out 'Cores: 4 accepted, 0 rejected, 0 incomplete'
 fi
 
+mode_of() { ls -ld "$1" | cut -c1-10; }
+
 expect_mode() {
-  mode=$(ls -ld "$1" | cut -c1-10)
-  [ "$mode" = "$2" ] || { echo "expected $1 to be $2, but it's $mode"; exit 1; }
+  [ "$(mode_of "$1")" = "$2" ] || { echo "expected $1 to be $2, but it's $(mode_of "$1")"; exit 1; }
 }
 
 # Colleagues can read a new sheet.
@@ -80,6 +81,38 @@ echo 'cat site.txt > "$1"' > editor
 expect_mode shared.txt -rw-rw-r--
 (umask 022; expect_exit 0 env VISUAL='sh editor' "$PROGRAM" readable.txt)
 expect_mode readable.txt -rw-r--r--
+
+# Under any umask, a new sheet gets the mode of any new file, an old one keeps its own, and what's
+# put in the temporary folder is private.
+for mask in 000 002 007 022 027 077; do (
+  umask $mask
+  mkdir "umask$mask" "umask$mask/kept"
+  cd "umask$mask"
+  export TMPDIR="$PWD/kept" VISUAL='sh editor'
+
+  echo 'ls -l "$1" > draft; cat ../site.txt > "$1"' > editor
+  ln -s linked.txt link.txt
+  expect_exit 0 "$PROGRAM" new.txt
+  expect_exit 0 "$PROGRAM" link.txt
+  expect_mode new.txt "$(mode_of editor)"
+  expect_mode linked.txt "$(mode_of editor)"
+  expect_text draft -rw-------
+
+  echo 'echo "# more" >> "$1"' > editor
+  for mode in 600 640 666 755; do
+    chmod $mode new.txt
+    before=$(mode_of new.txt)
+    expect_exit 0 "$PROGRAM" new.txt
+    expect_mode new.txt "$before"
+  done
+
+  # The editor fails, doesn't save UTF-8, or is overtaken by another change.
+  for ending in 'exit 1' 'printf "\260" >> "$1"' 'echo >> new.txt'; do
+    printf '%s\n' 'echo "# more" >> "$1"' "$ending" > editor
+    expect_exit 2 "$PROGRAM" new.txt
+    expect_mode "$(sed 's/.*Your edit is in //' err)" -rw-------
+  done
+) done
 
 # The lab's list reads sheets from anywhere, and one that's lost isn't a success.
 mkdir trip
