@@ -11,7 +11,9 @@ local declination of the rest. It can also list each core's final orientation fo
     ./orient --no-edit examples/rainier.txt   # only checks
 
 A sheet that doesn't exist yet starts from a template. Emptying the text, in an editor that saves
-UTF-8, cancels the edit and leaves the sheet as it was. The last command prints:
+UTF-8, cancels the edit and leaves the sheet as it was. A new sheet gets the permissions of any new
+text file, by your umask, and an existing one keeps its own. The copies that the tool puts in the
+temporary folder are private. The last command prints:
 
     core       sun    true  mag+dec  disagreement  result
     RA04-1  102.12   45.62    45.80          0.18  accepted
@@ -241,6 +243,7 @@ Here, your *edit* is what your editor has saved, as UTF-8, by the time that its 
 - That a wrong `--decimals`, or one without `--lab`, is refused before any editor opens.
 - That an editor that fails or is killed leaves its draft, that the message says where an edit was
   kept, and that an edit that isn't UTF-8 leaves the sheet alone.
+- The permissions of a new sheet, an existing one and the copies in the temporary folder.
 - That a second person editing, a full disk and a save that hangs lose no edit, and that a power cut
   leaves the old sheet or the new one.
 

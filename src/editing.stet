@@ -10,6 +10,9 @@ import user
 // What a sheet that doesn't exist yet starts as.
 const template: [u8] = embed "template.txt"
 
+// The umask is taken from this, as for any new text file. Without it, a new sheet would be private.
+const new_sheet_mode = 0o666
+
 // Stands for a character that couldn't be read.
 const replacement = "\u{fffd}"
 
@@ -174,7 +177,7 @@ fn save(path: Path, opened: file_changes.Snapshot, edited: Str) {
 
   spare = spare_path()
   io.save_private(spare, edited) catch _ {}  // The sheet's own disk may still have room.
-  opened.replace_if_unchanged(path, edited) catch e {
+  opened.replace_if_unchanged(path, edited, mode: new_sheet_mode) catch e {
     why: Text = if e.reason is :changed { changed_meanwhile(path) } else { "couldn't save {e}" }
     fail NotSaved { message: "{why}. {rescue(spare, edited)}" }
   }
