@@ -1032,6 +1032,21 @@ test "any other number of decimals is refused" with scenarios {
   })
 }
 
+test "--decimals is named if its number is forgotten" with scenarios {
+  with_tool(() => {
+    stderr = "orient: --decimals has to be an integer (see --help)\n"
+    expect list_sheet(good_sheet, "--lab --decimals") == CommandResult { exit_code: 2, stderr }
+  })
+}
+
+test "--decimals can't be given twice, whatever its values" with scenarios {
+  with_tool(() => {
+    stderr = "orient: --decimals was given twice (see --help)\n"
+    expect list_sheet(good_sheet, "--lab --decimals {each(7, 1)} --decimals 1")
+      == CommandResult { exit_code: 2, stderr }
+  })
+}
+
 test "without --lab, --decimals is refused before any editor opens" with scenarios {
   with_editor(() => {
     write_file("/tmp/typed", good_core)
