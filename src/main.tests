@@ -1047,6 +1047,59 @@ test "--decimals can't be given twice, whatever its values" with scenarios {
   })
 }
 
+// Reads a command line by hand. Returns the option or the operand that it gets wrong, if any.
+fn fault_in(words: [Text]) -> Text? {
+  var numbers = List<Text>(), sheet_count = 0
+  for at, word in words {
+    if word == "--decimals" {
+      numbers.push(words.get(at + 1) else "")
+    } else if word.strip_prefix("--decimals=") is some(number) {
+      numbers.push(number)
+    } else if not word.starts_with("--") and words.get(at - 1) != "--decimals" {
+      sheet_count += 1
+    }
+  }
+
+  if numbers is not ([] | ["0" | "1" | "2"]) { return "--decimals" }
+  if sheet_count == 0 { return "SHEET" }
+  if words.has("--lab") { return none }
+  if not numbers.is_empty() { return "--decimals" }
+  if sheet_count > 1 { "SHEET" } else { none }
+}
+
+const command_words: List<Text> = [
+  "--lab", "--no-edit", "--decimals", "--decimals=2", "--decimals=x", "1", "7", "site",
+]
+
+type CommandWord = Int where 0 <= it < 8
+type CommandLine = List<CommandWord> where it.size <= 6
+
+fn expect_fault_is_named(words: [Text]) {
+  result = run_command(words.join(" "))
+  if fault_in(words) is some(fault) {
+    expect result.exit_code == 2 and result.stdout == "" and result.stderr.contains(fault)
+  } else {
+    expect not result.stderr.contains("--help")
+  }
+}
+
+test "any three words are refused just if they're wrong, and the fault is named" with scenarios {
+  first = each(command_words)
+  with_tool(() => {
+    write_file("site", good_sheet)
+    for second in command_words {
+      for third in command_words { expect_fault_is_named([first, second, third]) }
+    }
+  })
+}
+
+test "so is any other command line" (line: CommandLine) with scenarios {
+  with_tool(() => {
+    write_file("site", good_sheet)
+    expect_fault_is_named(line.map(at => command_words[at]))
+  })
+}
+
 test "without --lab, --decimals is refused before any editor opens" with scenarios {
   with_editor(() => {
     write_file("/tmp/typed", good_core)
