@@ -90,4 +90,5 @@
   rule 1. That's from 359.95 with one decimal, and from 359.50 with none.
 - `--decimals` rounds the two-decimal number, and not the reading. So `plunge:10.449` is 10.45, and
   then `10.5` with one decimal. With none, it's `10`.
-- If `--decimals` is given twice, only the last is looked at.
+- `--lab` and `--no-edit` may be given twice. If `--decimals` has a wrong N and there's no sheet, the
+  message is about `--decimals`.

@@ -132,7 +132,8 @@ has no sign, and an azimuth that would round up to 360 is printed as 0:
 | 0 | `7`, `0` | `42`, `-12`, `0` |
 
 Only the printing changes, and everything is still worked out in hundredths. Any other N is refused
-with exit code 2, and so is `--decimals` without `--lab`. The report always has two decimals.
+with exit code 2. So is `--decimals` with no N, without `--lab` or given twice. The report always has
+two decimals.
 
 ## What's proved
 
@@ -240,7 +241,8 @@ Here, your *edit* is what your editor has saved, as UTF-8, by the time that its 
   table, and the degrees east or west.
 - The lab's whole list, against a model that works it out from each sheet's printed report, and
   that a CSV reader gets back every path and name.
-- That a wrong `--decimals`, or one without `--lab`, is refused before any editor opens.
+- That a wrong or repeated `--decimals`, or one without `--lab`, is refused before any editor opens,
+  with a message that names it.
 - That an editor that fails or is killed leaves its draft, that the message says where an edit was
   kept, and that an edit that isn't UTF-8 leaves the sheet alone.
 - The permissions of a new sheet, an existing one and the copies in the temporary folder.

@@ -28,6 +28,11 @@ Options is cli.Cli {
   sheet as "SHEET", more_sheets as "MORE", decimals as "--decimals N"
 }
 
+// The same command line with no sheet. It has to have each of the options above.
+data OptionsAlone { no_edit: Bool, lab: Bool, decimals: Decimals? }
+
+OptionsAlone is cli.Cli
+
 table Outcome | exit_code: u8 {
   all_good    | 0
   needs_work  | 1
@@ -52,7 +57,7 @@ fn main() -> u8 {
     check returned :all_good or list_for_lab returned :all_good or cli.read failed _
   }
 
-  options = cli.read<Options>("orient") catch e { return cli.report(e) }
+  options = cli.read<Options>("orient", reject_repeats: true) catch e { return report_usage(e) }
   outcome = run(options) catch e {
     match e {
       editing.NotSaved(failure) => complain("orient: {failure.message}")
@@ -63,6 +68,19 @@ fn main() -> u8 {
   }
 
   outcome.exit_code
+}
+
+// cli counts the sheets before it reads any option's value. But if N is forgotten, the sheet is
+// only missing because --decimals took it, so a wrong value is reported first.
+fn report_usage(failure: cli.Error) -> u8 {
+  if failure.reason is :too_few {
+    words = Env.args()
+    _ = cli.parse<OptionsAlone>("orient", words.map(word => word[..])) catch e {
+      return cli.report(e)
+    }
+  }
+
+  cli.report(failure)
 }
 
 fn run(options: Options) -> Outcome {
