@@ -223,7 +223,8 @@ Here, your *edit* is what your editor has saved, as UTF-8, by the time that its 
   that once the sheet has the edit. Such files get random names, so that one doesn't overwrite
   another, but that isn't proved.
 - The report is on your edit, and only comes once the sheet holds it.
-- If nothing was saved to the sheet, there's a message. Its wording is only tested.
+- If the editor closes and nothing is saved to the sheet, there's a message. Its wording is only
+  tested.
 - With `--no-edit` or `--lab`, no editor is opened and no file is written.
 
 ## What's only tested

@@ -56,7 +56,7 @@ test "a site is in doubt once it has a rejected core, and as many rejected as ac
   expect outcome(sun_only, each(judged(0, 0), judged(2, 1))) == "154.14 sun unchecked"
 }
 
-test "a warning only holds back a core that has nothing but the sun" {
+test "with no compass chosen, a warning only holds back a core that has nothing but the sun" {
   expect outcome(night_only) == "sun warning"
   expect outcome("1994-05-23 4:09 ? 358") == "2.00 chart unchecked"
 }

@@ -1093,7 +1093,7 @@ test "any three words are refused just if they're wrong, and the fault is named"
   })
 }
 
-test "so is any other command line" (line: CommandLine) with scenarios {
+test "a drawn command line is refused just if it's wrong" (line: CommandLine) with scenarios {
   with_tool(() => {
     write_file("site", good_sheet)
     expect_fault_is_named(line.map(at => command_words[at]))
