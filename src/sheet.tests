@@ -95,7 +95,7 @@ test "no character that doesn't show adds a core to a sheet" {
   }
 }
 
-// Such a name is neither blank nor a repeat. NOTES.md asks whether it should be a mistake.
+// Such a line is a core like any other, so its name is compared without those characters.
 test "a name may have a # after a control character or a blank Braille cell" {
   for unseen in control_chars_and_blank_cell.filter(c => not c.is_space()) {
     expect parse("{settings}{unseen}#b ? ? ? ?").cores[0].name == "{unseen}#b"
