@@ -1,12 +1,8 @@
 import ./angles { Degrees }
+import ./sample_site
 
 fn cyprus(declination: Azimuth, tolerance: Separation) -> Site {
-  Site {
-    place: sun.Place { latitude: 35.0, longitude: 33.0 },
-    utc_offset: 180,
-    declination,
-    tolerance,
-  }
+  Site { place: sample_site.place, utc_offset: sample_site.offset_minutes, declination, tolerance }
 }
 
 fn core_reading(magnetic: Azimuth?) -> Core {

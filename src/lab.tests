@@ -1,6 +1,6 @@
-// At 16:09 on this day, the sun there is at 266.14, so a shadow angle of 68 points to 154.14. At
-// 4:09 it's below the horizon.
-const place = "latitude = 35\nlongitude = 33\nutc_offset = 3\ndeclination = 4\n"
+import ./sample_site { settings_with }
+
+// At 16:09, a shadow angle of 68 points to 154.14.
 const accepted_core = "1994-05-23 16:09 68 149"  // It implies a declination of 5.14.
 const rejected_core = "1994-05-23 16:09 68 100"
 const sun_only = "1994-05-23 16:09 68 ?"
@@ -10,7 +10,7 @@ const unread = "1994-05-23 16:09 ? ?"
 
 // Returns the row of a core with these readings, at a site that has those other cores.
 fn outcome(readings: Str, others: [Text] = [], tolerance: Str = "3") -> Text {
-  var text = "{place}tolerance = {tolerance}\nfirst {readings}\n"
+  var text = settings_with(tolerance: tolerance) + "first {readings}\n"
   for index, other in others { text.add("c{index} {other}\n") }
   Row { bearing, note, .. } = rows(sheet.parse(text))[0]
   if bearing is some(known) { "{known.azimuth} {known.method.name} {note.text}" } else { note.text }

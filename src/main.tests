@@ -4,8 +4,8 @@ import sim
 import tasks
 import time
 import server/scenarios { CommandResult, read_file, run_command, start_command, write_file }
+import ./sample_site { declination_hundredths, settings, settings_with, shadow_hundredths }
 
-const settings = "latitude = 35\nlongitude = 33\nutc_offset = 3\ndeclination = 4\ntolerance = 3\n"
 const good_core = "a 1994-05-23 16:09 68 150\n"
 const good_sheet = settings + good_core
 
@@ -37,7 +37,7 @@ test "it exits with 0 only if there are cores and all are accepted" with scenari
 
 test "a watch in another zone, on another date, gives the same report" with scenarios {
   with_tool(() => {
-    in_auckland = settings.replace("utc_offset = 3", "utc_offset = 12") + "a 1994-05-24 1:09 68 150"
+    in_auckland = settings_with(utc_offset: "12") + "a 1994-05-24 1:09 68 150"
     expect check_sheet(in_auckland) == CommandResult { stdout: good_report }
   })
 }
@@ -46,7 +46,7 @@ test "a watch in another zone, on another date, gives the same report" with scen
 test "a watch in any zone gives the same report" (offset: time.Offset) with scenarios {
   minutes = 23 * 1440 + 13 * 60 + 9 + offset
   sign = if offset < 0 { "-" } else { "+" }
-  text = settings.replace("utc_offset = 3", "utc_offset = {sign}{clock_text(offset.abs())}")
+  text = settings_with(utc_offset: "{sign}{clock_text(offset.abs())}")
     + "a 1994-05-{minutes / 1440} {clock_text(minutes % 1440)} 68 150"
   with_tool(() => {
     expect check_sheet(text) == CommandResult { stdout: good_report }
@@ -76,15 +76,10 @@ test "a mistyped year is pointed out, even if the core has a gap" with scenarios
   })
 }
 
-fn settings_at(latitude: Str, longitude: Str, utc_offset: Str, declination: Str) -> Text {
-  place = "latitude = {latitude}\nlongitude = {longitude}\n"
-  "{place}utc_offset = {utc_offset}\ndeclination = {declination}\ntolerance = 3\n"
-}
-
 // In universal time, these cores were drilled in 2099, 1899 and 2100.
 test "it's the year as written that has to be from 1900 to 2099" with scenarios {
   with_tool(() => {
-    ahead = settings_at("-77.52", "161.85", "13", "150")
+    ahead = settings_with("-77.52", "161.85", "13", "150")
     too_late = check_sheet(ahead + "DV-1 2100-01-01 00:30 100 140\n")
     expect too_late.exit_code == 2 and too_late.stdout == ""
     expect too_late.stderr.contains("1900 to 2099")
@@ -101,7 +96,7 @@ test "it's the year as written that has to be from 1900 to 2099" with scenarios 
     expect check_sheet(ahead + "DV-1 1900-01-01 00:30 100 334.34\n")
       == CommandResult { stdout: first_day }
 
-    behind = settings_at("-79.5", "-83.5", "-3", "42")
+    behind = settings_with("-79.5", "-83.5", "-3", "42")
     last_day = """
       core     sun   true  mag+dec  disagreement  result
       EM-1  224.18  84.18    84.93          0.75  accepted
@@ -137,7 +132,7 @@ test "a warning starts just past 1 degree below the horizon, and 85 above it" wi
       Mean local declination: 9.50 (9.50 E)
 
       """
-    expect check_sheet(settings_at("19.42", "-155.29", "-10", "9.5") + lines)
+    expect check_sheet(settings_with("19.42", "-155.29", "-10", "9.5") + lines)
       == CommandResult { stdout }
   })
 }
@@ -153,12 +148,12 @@ test "a declination of 180 is east, and one just above it is west" with scenario
       Mean local declination: 180.01 (179.99 W)
 
       """
-    polar = settings_at("-75", "140", "10", "180")
+    polar = settings_with("-75", "140", "10", "180")
     expect check_sheet(polar + "DC-1 2026-12-20 10:15 72.5 113.32\n") == CommandResult { stdout }
   })
 }
 
-const rainier = settings_at("46.8529", "-121.7604", "-7", "14.8")
+const rainier = settings_with("46.8529", "-121.7604", "-7", "14.8")
 
 const cores_with_choices = """
   RA04-1 2026-07-14 9:42 123.5 29.5 plunge:90
@@ -206,7 +201,7 @@ test "a wrong command line isn't taken for a verdict on the sheet" with scenario
   })
 }
 
-// The model works in hundredths of a degree, on cores whose shadows are all at 86.14.
+// The model works in hundredths of a degree, on cores that are all drilled at 16:09.
 type Hundredths = Int where 0 <= it < 36_000
 data Dials { shadow: Hundredths, magnetic: Hundredths }
 
@@ -218,17 +213,17 @@ test "the rows and the mean match a plain model" (
   rows: List<Dials>,
 ) with scenarios {
   tolerance = twice_tolerance / 2
-  var text = "latitude = 35\nlongitude = 33\nutc_offset = 3\n"
-  text.add("declination = {degrees(declination)}\ntolerance = {degrees(tolerance)}\n")
+  var text = settings_with(declination: degrees(declination), tolerance: degrees(tolerance))
+  sun = degrees(shadow_hundredths + 18_000)
   var expected_rows = List<Text>(), north = 0.0, east = 0.0
   for index, row in rows {
     text.add("c{index} 1994-05-23 16:09 {degrees(row.shadow)} {degrees(row.magnetic)}\n")
-    by_sun = (8614 + row.shadow) % 36_000
+    by_sun = (shadow_hundredths + row.shadow) % 36_000
     by_needle = (row.magnetic + declination) % 36_000
     apart = min((by_sun - by_needle + 36_000) % 36_000, (by_needle - by_sun + 36_000) % 36_000)
     verdict = if apart <= tolerance { "accepted" } else { "REJECTED" }
     expected_rows.push(
-      "c{index} 266.14 {degrees(by_sun)} {degrees(by_needle)} {degrees(apart)} {verdict}"
+      "c{index} {sun} {degrees(by_sun)} {degrees(by_needle)} {degrees(apart)} {verdict}"
     )
     if apart <= tolerance {
       implied = (F64(by_sun - row.magnetic) / 100.0).to_radians()
@@ -612,7 +607,7 @@ test "a new sheet starts from the template, and is only created if it's changed"
   })
 }
 
-const kilauea = settings_at("19.42", "-155.29", "-10", "9.5")
+const kilauea = settings_with("19.42", "-155.29", "-10", "9.5")
 const list_heading = "sheet,core,azimuth,plunge,method,note\n"
 
 fn list_sheet(contents: Str, options: Str = "--lab") -> CommandResult {
@@ -801,7 +796,7 @@ test "each sheet in the list is its own site" with scenarios {
 
       """
     write_file("ra04.txt", rainier + american)
-    write_file("iceland/he.txt", settings_at("64.1", "-21.2", "0", "-11.5") + icelandic)
+    write_file("iceland/he.txt", settings_with("64.1", "-21.2", "0", "-11.5") + icelandic)
     stdout = """
       sheet,core,azimuth,plunge,method,note
       ra04.txt,RA04-1,45.62,42.00,sun,checked
@@ -1127,7 +1122,7 @@ data DrawnCore {
 
 fn DrawnCore.magnetic(self) -> Int? {
   match @needle {
-    :near(error) => (8614 + (@shadow else 0) - 400 + error) % 36_000
+    :near(error) => (shadow_hundredths + (@shadow else 0) - declination_hundredths + error) % 36_000
     :anywhere(reading) => reading
     :unread => none
   }
@@ -1162,7 +1157,7 @@ fn rows_by_hand(path: Str, drawn: [DrawnCore], printed: Str) -> List<Text> {
   (correction, method) = if printed_mean is some(mean) and accepted >= 3 and not is_in_doubt {
     (mean, "local")
   } else {
-    (400, "chart")
+    (declination_hundredths, "chart")
   }
 
   var rows = List<Text>()

@@ -1,4 +1,4 @@
-const settings = "latitude = 35\nlongitude = 33\nutc_offset = 3\ndeclination = 4\ntolerance = 3\n"
+import ./sample_site { settings }
 
 // Its cores start on line 6.
 fn source(path: Str, names: [Text]) -> Source {

@@ -1,9 +1,12 @@
+import ./sample_site { settings_with }
 import ./sheet
 
-// At 16:09 on this day, the sun there is at 266.14, and its shadow at 86.14.
-fn report_on(lines: Str, latitude: Str = "35", tolerance: Str = "3") -> Text {
-  settings = "latitude = {latitude}\nlongitude = 33\nutc_offset = 3\ndeclination = -1\n"
-  parsed = sheet.parse("{settings}tolerance = {tolerance}\n{lines}")
+fn report_on(lines: Str, tolerance: Str = "3") -> Text {
+  report_of(settings_with(declination: "-1", tolerance: tolerance) + lines)
+}
+
+fn report_of(text: Str) -> Text {
+  parsed = sheet.parse(text)
   render(parsed.site, parsed.cores.map(core => cores.assess(parsed.site, core)))
 }
 
@@ -53,7 +56,9 @@ test "every declination is also given the short way around, as degrees east or w
 test "a doubtful sun is pointed out, and doesn't change the verdict" {
   expect report_on("a 1994-05-23 4:09 68 150", tolerance: "180")
     .contains("accepted (warning: the sun was below the horizon)\n")
-  expect report_on("a 1994-05-23 12:45 68 150", latitude: "21", tolerance: "180")
+
+  in_tropics = settings_with(latitude: "21", declination: "-1", tolerance: "180")
+  expect report_of(in_tropics + "a 1994-05-23 12:45 68 150")
     .contains("accepted (warning: the sun was almost overhead)\n")
 }
 

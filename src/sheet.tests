@@ -2,8 +2,9 @@ import time
 import unicode
 import ./angles { Azimuth, Plunge }
 import ./cores { Compass, FieldDate }
+import ./sample_site
 
-const settings = "latitude = 35\nlongitude = 33\nutc_offset = +3\ndeclination = -2\ntolerance = 3\n"
+const settings = sample_site.settings_with(utc_offset: "+3", declination: "-2")
 const core_line = "a 1994-05-23 16:09 68 150"
 const unusual_breaks: List<Text> = ["\r", "\u{b}", "\u{c}", "\u{85}", "\u{2028}", "\u{2029}"]
 
@@ -17,7 +18,7 @@ fn mistakes_in(text: Str) -> List<Text> {
 
 test "a sheet gives its site and its cores" {
   sheet = parse(settings + core_line)
-  place = sun.Place { latitude: 35.0, longitude: 33.0 }
+  place = sample_site.place
   expect sheet.site == Site { place, utc_offset: 180, declination: 358, tolerance: 3 }
   date = time.Date.of(1994, 5, 23)
   expect sheet.cores == [
