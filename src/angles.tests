@@ -1,4 +1,5 @@
 import vectors { vec2 }
+import ./by_hand { degrees, rounded_azimuth, rounded_cell, signed_degrees }
 
 test "an angle is wrapped into one turn" {
   expect normalize(0) == 0
@@ -86,4 +87,17 @@ test "an azimuth that rounds up to north is printed as 0, and not as 360" {
   expect azimuth_texts(359.94) == ["359.94", "359.9", "0"]
   expect azimuth_texts(359.95) == ["359.95", "0.0", "0"]
   expect azimuth_texts(359.99) == ["359.99", "0.0", "0"]
+}
+
+test "every azimuth and every plunge is rounded as it would be by hand" {
+  decimals = each(0, 1)
+  for hundredths in 0..36_000 {
+    expect azimuth_text(Degrees.units(hundredths), decimals)
+      == rounded_azimuth(degrees(hundredths), decimals)
+  }
+
+  for hundredths in -9000..=9000 {
+    expect plunge_text(Degrees.units(hundredths), decimals)
+      == rounded_cell(signed_degrees(hundredths), decimals)
+  }
 }

@@ -4,6 +4,7 @@ import sim
 import tasks
 import time
 import server/scenarios { CommandResult, read_file, run_command, start_command, write_file }
+import ./by_hand { Hundredths, degrees, rounded_azimuth, rounded_cell, signed_degrees }
 import ./sample_site { declination_hundredths, settings, settings_with, shadow_hundredths }
 
 const good_core = "a 1994-05-23 16:09 68 150\n"
@@ -202,10 +203,7 @@ test "a wrong command line isn't taken for a verdict on the sheet" with scenario
 }
 
 // The model works in hundredths of a degree, on cores that are all drilled at 16:09.
-type Hundredths = Int where 0 <= it < 36_000
 data Dials { shadow: Hundredths, magnetic: Hundredths }
-
-fn degrees(hundredths: Int) -> Text { "{hundredths / 100}.{(hundredths % 100).zero_pad(2)}" }
 
 test "the rows and the mean match a plain model" (
   declination: Hundredths,
@@ -1138,10 +1136,6 @@ fn DrawnCore.readings(self) -> Text {
   "1994-05-23 {clock} {@shadow.map(degrees) else "?"} {@magnetic().map(degrees) else "?"}"
 }
 
-fn signed_degrees(hundredths: Int) -> Text {
-  if hundredths < 0 { "-{degrees(-hundredths)}" } else { degrees(hundredths) }
-}
-
 fn DrawnCore.extras(self) -> Text {
   choice = @chosen.map(compass => " use:{compass.name}") else ""
   "{choice} plunge:{@plunge.map(signed_degrees) else "?"}"
@@ -1196,29 +1190,8 @@ fn rows_by_hand(path: Str, drawn: [DrawnCore], printed: Str) -> List<Text> {
 // Rounds a row's two angles, as the geologist used to in a spreadsheet, and leaves its other cells.
 fn rounded_row(row: Str, decimals: Int) -> Text {
   [path, name, azimuth, plunge, method, note] = row.split(',').list() else panic("it has six cells")
-  rounded = rounded_cell(azimuth, decimals)
-  wrapped = if rounded.starts_with("360") { rounded_cell("0.00", decimals) } else { rounded }
-  "{path},{name},{wrapped},{rounded_cell(plunge, decimals)},{method},{note}"
-}
-
-// The first digit that's dropped decides whether the last one that's kept goes up.
-fn rounded_cell(cell: Str, decimals: Int) -> Text {
-  (whole, some(fraction)) = cell.trim_prefix("-").cut('.') else return cell
-  kept = "{whole}{fraction[..decimals]}".to_int() else panic("a cell holds a number")
-  size = if fraction[decimals] >= '5' { kept + 1 } else { kept }
-  sign = if cell.starts_with("-") and size > 0 { "-" } else { "" }
-  if decimals == 0 { "{sign}{size}" } else { "{sign}{size / 10}.{size % 10}" }
-}
-
-test "every azimuth and every plunge is rounded as it would be by hand" {
-  decimals = each(0, 1)
-  for hundredths in 0..36_000 {
-    azimuth = angles.azimuth_text(angles.Degrees.units(hundredths), decimals)
-    tilt = hundredths % 18_001 - 9000
-    plunge = angles.plunge_text(angles.Degrees.units(tilt), decimals)
-    expect ",,{azimuth},{plunge},,"
-      == rounded_row(",,{degrees(hundredths)},{signed_degrees(tilt)},,", decimals)
-  }
+  cells = "{rounded_azimuth(azimuth, decimals)},{rounded_cell(plunge, decimals)}"
+  "{path},{name},{cells},{method},{note}"
 }
 
 // A drawn list seldom has enough accepted cores for a local declination, so some are added.
