@@ -6,26 +6,73 @@ import time
 import server/scenarios { CommandResult, read_file, run_command, start_command, write_file }
 import ./by_hand { Hundredths, degrees }
 import ./end_to_end/drawn_cores { DrawnCore }
+import ./end_to_end/samples {
+  cores_with_choices, good_core, good_report, good_sheet, kilauea, list_heading, rainier,
+}
 import ./sample_site { settings, settings_with, shadow_hundredths }
-
-const good_core = "a 1994-05-23 16:09 68 150\n"
-const good_sheet = settings + good_core
-
-const good_report = """
-  core     sun    true  mag+dec  disagreement  result
-  a     266.14  154.14   154.00          0.14  accepted
-
-  Cores: 1 accepted, 0 rejected, 0 incomplete (tolerance 3.00)
-  Declination on the sheet: 4.00 (4.00 E)
-  Mean local declination: 4.14 (4.14 E)
-
-  """
 
 pub fn with_tool(scene: fn()) { scenarios.run(main, autostart: false, scene) }
 
 pub fn check_sheet(contents: [u8]) -> CommandResult {
   write_file("site", contents)
   run_command("--no-edit site")
+}
+
+pub fn list_sheet(contents: Str, options: Str = "--lab") -> CommandResult {
+  write_file("site.txt", contents)
+  run_command("{options} site.txt")
+}
+
+// Adds what was typed to the end of the file, and quits a minute later. Like vim, it starts by
+// emptying the file for ":%d", and exits with 1 after ":cq".
+fn fake_editor(_program: Str) -> u8 {
+  file = Env.get("APP_FILE") else panic("user.any_editor names the file in this variable")
+  {
+    typed = io.read("/tmp/typed")
+    text = typed.strip_suffix(":cq") else typed
+    io.save("{file}", text.strip_prefix(":%d") else concat([io.read("{file}"), text]))
+    _ = tasks.sleep(1m)
+    if typed.ends_with(":cq") { 1 } else { 0 }
+  } catch e {
+    panic("the fake editor failed: {e}")
+  }
+}
+
+// The sheet "site" starts with its settings and no cores.
+pub fn with_editor(scene: fn()) {
+  scenarios.run(
+    main,
+    autostart: false,
+    settings: ["EDITOR=fake"],
+    files: [("site", settings)],
+    other_programs: fake_editor,
+    scene,
+  )
+}
+
+pub fn edit_by_typing(typed: [u8]) -> CommandResult {
+  write_file("/tmp/typed", typed)
+  run_command("site")
+}
+
+// Returns while the editor is still open, with what was typed already saved in its copy.
+pub fn start_edit(typed: [u8]) -> scenarios.HostProcess {
+  write_file("/tmp/typed", typed)
+  process = start_command("site")
+  scenarios.wait(10s)
+  process
+}
+
+// Returns what's in the temporary folder, apart from what the fake editor types.
+pub fn temporary_files() -> List<List<u8>> {
+  var found = List<List<u8>>()
+  scenarios.main_host().edit_disk(
+    disk => for name, contents in disk.files {
+      if name.contains("tmp/") and not name.ends_with("typed") { found.push(contents) }
+    }
+  )
+
+  found
 }
 
 test "it exits with 0 only if there are cores and all are accepted" with scenarios {
@@ -155,18 +202,6 @@ test "a declination of 180 is east, and one just above it is west" with scenario
   })
 }
 
-const rainier = settings_with("46.8529", "-121.7604", "-7", "14.8")
-
-const cores_with_choices = """
-  RA04-1 2026-07-14 9:42 123.5 29.5 plunge:90
-  RA04-2 2026-07-14 10:05 80 351 use:magnetic plunge:-12.5
-  RA04-3 2026-07-14 10:31 201 97 plunge:-0.004 use:sun
-  RA04-4 2026-07-14 ? ? 343.71 plunge:-90
-  RA04-5 2026-07-14 11:20 66 357.5 plunge:33.336
-  RA04-6 2026-07-14 11:41 10 200 plunge:-0.5 use:magnetic
-
-  """
-
 test "a plunge and a chosen compass don't show in the report" with scenarios {
   with_tool(() => {
     stdout = """
@@ -242,37 +277,6 @@ test "the rows and the mean match a plain model" (
       expect 0.0 <= printed < 360.0 and min(error, (360.0 - error).abs()) < 0.005001
     }
   })
-}
-
-// Adds what was typed to the end of the file, and quits a minute later. Like vim, it starts by
-// emptying the file for ":%d", and exits with 1 after ":cq".
-fn fake_editor(_program: Str) -> u8 {
-  file = Env.get("APP_FILE") else panic("user.any_editor names the file in this variable")
-  {
-    typed = io.read("/tmp/typed")
-    text = typed.strip_suffix(":cq") else typed
-    io.save("{file}", text.strip_prefix(":%d") else concat([io.read("{file}"), text]))
-    _ = tasks.sleep(1m)
-    if typed.ends_with(":cq") { 1 } else { 0 }
-  } catch e {
-    panic("the fake editor failed: {e}")
-  }
-}
-
-fn with_editor(scene: fn()) {
-  scenarios.run(
-    main,
-    autostart: false,
-    settings: ["EDITOR=fake"],
-    files: [("site", settings)],
-    other_programs: fake_editor,
-    scene,
-  )
-}
-
-fn edit_by_typing(typed: [u8]) -> CommandResult {
-  write_file("/tmp/typed", typed)
-  run_command("site")
 }
 
 test "an edit is saved and then checked" with scenarios {
@@ -490,9 +494,7 @@ test "with no editor, it says what to do" with scenarios {
 test "when two people edit at once, one is saved and the other's edit is kept aside"
     with scenarios {
   with_editor(() => {
-    write_file("/tmp/typed", good_core)
-    first = start_command("site")
-    scenarios.wait(10s)
+    first = start_edit(good_core)
     second = edit_by_typing("b ? ? ? ?\n")
 
     expect first.wait_for_exit(1m) == 0
@@ -506,9 +508,7 @@ test "when two people edit at once, one is saved and the other's edit is kept as
 test "a sheet that changes under an editor that saves nothing gets no report" with scenarios {
   with_editor(() => {
     write_file("site", good_sheet)
-    write_file("/tmp/typed", "")
-    process = start_command("site")
-    scenarios.wait(10s)
+    process = start_edit("")
     with_bad_core = good_sheet + "b 1994-05-23 16:09 68 10\n"
     write_file("site", with_bad_core)
 
@@ -522,9 +522,7 @@ test "a sheet that changes under an editor that saves nothing gets no report" wi
 
 test "the notice comes even if the sheet is removed meanwhile" with scenarios {
   with_editor(() => {
-    write_file("/tmp/typed", "")
-    process = start_command("site")
-    scenarios.wait(10s)
+    process = start_edit("")
     scenarios.remove_file("site")
 
     expect process.wait_for_exit(1m) == 2
@@ -534,9 +532,7 @@ test "the notice comes even if the sheet is removed meanwhile" with scenarios {
 
 test "an edit that can't be saved anywhere is printed" with scenarios {
   with_editor(() => {
-    write_file("/tmp/typed", good_core)
-    process = start_command("site")
-    scenarios.wait(10s)
+    process = start_edit(good_core)
     scenarios.set_disk_fault(:full, checks_next_run: false)
 
     expect process.wait_for_exit(1m) == 2
@@ -546,23 +542,9 @@ test "an edit that can't be saved anywhere is printed" with scenarios {
   })
 }
 
-// Returns what's in the temporary folder, apart from what the fake editor types.
-fn temporary_files() -> List<List<u8>> {
-  var found = List<List<u8>>()
-  scenarios.main_host().edit_disk(
-    disk => for name, contents in disk.files {
-      if name.contains("tmp/") and not name.ends_with("typed") { found.push(contents) }
-    }
-  )
-
-  found
-}
-
 test "an edit outlasts a save that hangs and is killed" with scenarios {
   with_editor(() => {
-    write_file("/tmp/typed", good_core)
-    process = start_command("site")
-    scenarios.wait(10s)
+    process = start_edit(good_core)
     scenarios.set_disk_fault(:stalled("site"), checks_next_run: false)
 
     expect process.wait_for_exit(5m) is none
@@ -604,14 +586,6 @@ test "a new sheet starts from the template, and is only created if it's changed"
       == ["site:3: latitude", "site:4: longitude", "site:5: utc_offset", "site:6: declination"]
     expect read_file("site") is some(saved) and saved.ends_with(good_core)
   })
-}
-
-const kilauea = settings_with("19.42", "-155.29", "-10", "9.5")
-pub const list_heading = "sheet,core,azimuth,plunge,method,note\n"
-
-fn list_sheet(contents: Str, options: Str = "--lab") -> CommandResult {
-  write_file("site.txt", contents)
-  run_command("{options} site.txt")
 }
 
 test "the lab gets a row for every core" with scenarios {

@@ -1,9 +1,10 @@
 // The lab's list, against a model that works it out from each sheet's printed report.
 import server/scenarios { CommandResult, run_command, write_file }
 import ../by_hand { degrees, rounded_azimuth, rounded_cell, signed_degrees }
-import ../main { check_sheet, list_heading, with_tool }
+import ../main { check_sheet, with_tool }
 import ../sample_site { declination_hundredths, settings }
 import ./drawn_cores { DrawnCore }
+import ./samples { list_heading }
 
 // Works out a sheet's rows from its printed report, as the geologist used to by hand.
 fn rows_by_hand(path: Str, drawn: [DrawnCore], printed: Str) -> List<Text> {
