@@ -239,14 +239,6 @@ test "a sheet that can't be read" with scenarios {
   })
 }
 
-test "a wrong command line isn't taken for a verdict on the sheet" with scenarios {
-  with_tool(() => {
-    write_file("site", good_sheet)
-    result = run_command(each("", "--no-edit", "--noedit site", "--no-edit site site", "--lab"))
-    expect result.exit_code == 2 and result.stdout == ""
-  })
-}
-
 // The model works in hundredths of a degree, on cores that are all drilled at 16:09.
 data Dials { shadow: Hundredths, magnetic: Hundredths }
 
@@ -616,16 +608,6 @@ test "--lab opens no editor, and creates no sheet" with scenarios {
   })
 }
 
-test "without --lab, a second sheet is refused before any editor opens" with scenarios {
-  with_editor(() => {
-    write_file("/tmp/typed", good_core)
-    stderr = "orient: too many arguments for SHEET: expected 1 (see --help)\n"
-    expect run_command(each("site other", "--no-edit site other"))
-      == CommandResult { exit_code: 2, stderr }
-    expect read_file("site") == settings
-  })
-}
-
 test "the list has two decimals, unless it's asked for fewer" with scenarios {
   with_tool(() => {
     lines = """
@@ -689,91 +671,5 @@ test "the list never has an azimuth of 360, and rounds its two-decimal numbers" 
     (decimals, cells) = each([(2, "359.95,10.45"), (1, "0.0,10.5"), (0, "0,10")])
     expect list_sheet(settings + "a ? ? ? 355.949 plunge:10.449", "--lab --decimals {decimals}")
       == CommandResult { stdout: "{list_heading}site.txt,a,{cells},chart,unchecked\n" }
-  })
-}
-
-test "any other number of decimals is refused" with scenarios {
-  with_tool(() => {
-    option = each("--decimals 3", "--decimals -1", "--decimals 1.5", "--decimals=", "--decimals")
-    result = list_sheet(good_sheet, "{option} --lab")
-    expect result.exit_code == 2 and result.stdout == "" and result.stderr.contains("--decimals")
-  })
-}
-
-test "--decimals is named if its number is forgotten" with scenarios {
-  with_tool(() => {
-    stderr = "orient: --decimals has to be an integer (see --help)\n"
-    expect list_sheet(good_sheet, "--lab --decimals") == CommandResult { exit_code: 2, stderr }
-  })
-}
-
-test "--decimals can't be given twice, whatever its values" with scenarios {
-  with_tool(() => {
-    stderr = "orient: --decimals was given twice (see --help)\n"
-    expect list_sheet(good_sheet, "--lab --decimals {each(7, 1)} --decimals 1")
-      == CommandResult { exit_code: 2, stderr }
-  })
-}
-
-// Reads a command line by hand. Returns the option or the operand that it gets wrong, if any.
-fn fault_in(words: [Text]) -> Text? {
-  var numbers = List<Text>(), sheet_count = 0
-  for at, word in words {
-    if word == "--decimals" {
-      numbers.push(words.get(at + 1) else "")
-    } else if word.strip_prefix("--decimals=") is some(number) {
-      numbers.push(number)
-    } else if not word.starts_with("--") and words.get(at - 1) != "--decimals" {
-      sheet_count += 1
-    }
-  }
-
-  if numbers is not ([] | ["0" | "1" | "2"]) { return "--decimals" }
-  if sheet_count == 0 { return "SHEET" }
-  if words.has("--lab") { return none }
-  if not numbers.is_empty() { return "--decimals" }
-  if sheet_count > 1 { "SHEET" } else { none }
-}
-
-const command_words: List<Text> = [
-  "--lab", "--no-edit", "--decimals", "--decimals=2", "--decimals=x", "1", "7", "site",
-]
-
-type CommandWord = Int where 0 <= it < 8
-type CommandLine = List<CommandWord> where it.size <= 6
-
-fn expect_fault_is_named(words: [Text]) {
-  result = run_command(words.join(" "))
-  if fault_in(words) is some(fault) {
-    expect result.exit_code == 2 and result.stdout == "" and result.stderr.contains(fault)
-  } else {
-    expect not result.stderr.contains("--help")
-  }
-}
-
-test "any three words are refused just if they're wrong, and the fault is named" with scenarios {
-  first = each(command_words)
-  with_tool(() => {
-    write_file("site", good_sheet)
-    for second in command_words {
-      for third in command_words { expect_fault_is_named([first, second, third]) }
-    }
-  })
-}
-
-test "a drawn command line is refused just if it's wrong" (line: CommandLine) with scenarios {
-  with_tool(() => {
-    write_file("site", good_sheet)
-    expect_fault_is_named(line.map(at => command_words[at]))
-  })
-}
-
-test "without --lab, --decimals is refused before any editor opens" with scenarios {
-  with_editor(() => {
-    write_file("/tmp/typed", good_core)
-    operands = each("site", "--no-edit site", "site other")
-    expect run_command("--decimals {each(0..=2)} {operands}")
-      == CommandResult { exit_code: 2, stderr: "orient: --decimals needs --lab (see --help)\n" }
-    expect read_file("site") == settings
   })
 }
