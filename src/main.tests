@@ -43,14 +43,17 @@ pub fn with_editor(scene: fn()) {
   )
 }
 
+// Sets what the fake editor types, if it's opened.
+pub fn plan_typing(typed: [u8]) { write_file("/tmp/typed", typed) }
+
 pub fn edit_by_typing(typed: [u8]) -> CommandResult {
-  write_file("/tmp/typed", typed)
+  plan_typing(typed)
   run_command("site")
 }
 
 // Returns while the editor is still open, with what was typed already saved in its copy.
 pub fn start_edit(typed: [u8]) -> scenarios.HostProcess {
-  write_file("/tmp/typed", typed)
+  plan_typing(typed)
   process = start_command("site")
   scenarios.wait(10s)
   process

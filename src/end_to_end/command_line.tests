@@ -1,6 +1,6 @@
 // Which command lines are refused, and what the message names.
 import server/scenarios { CommandResult, read_file, run_command, write_file }
-import ../main { list_sheet, with_editor, with_tool }
+import ../main { list_sheet, plan_typing, with_editor, with_tool }
 import ../sample_site { settings }
 import ./samples { good_core, good_sheet }
 
@@ -14,7 +14,7 @@ test "a wrong command line isn't taken for a verdict on the sheet" with scenario
 
 test "without --lab, a second sheet is refused before any editor opens" with scenarios {
   with_editor(() => {
-    write_file("/tmp/typed", good_core)
+    plan_typing(good_core)
     stderr = "orient: too many arguments for SHEET: expected 1 (see --help)\n"
     expect run_command(each("site other", "--no-edit site other"))
       == CommandResult { exit_code: 2, stderr }
@@ -24,7 +24,7 @@ test "without --lab, a second sheet is refused before any editor opens" with sce
 
 test "without --lab, --decimals is refused before any editor opens" with scenarios {
   with_editor(() => {
-    write_file("/tmp/typed", good_core)
+    plan_typing(good_core)
     operands = each("site", "--no-edit site", "site other")
     expect run_command("--decimals {each(0..=2)} {operands}")
       == CommandResult { exit_code: 2, stderr: "orient: --decimals needs --lab (see --help)\n" }

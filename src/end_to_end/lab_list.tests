@@ -1,7 +1,6 @@
 // The lab's list, on worked examples.
 import server/scenarios { CommandResult, read_file, run_command, write_file }
-import ../by_hand { degrees }
-import ../main { list_sheet, temporary_files, with_editor, with_tool }
+import ../main { list_sheet, plan_typing, temporary_files, with_editor, with_tool }
 import ../sample_site { settings, settings_with }
 import ./samples { cores_with_choices, good_core, good_sheet, kilauea, list_heading, rainier }
 
@@ -275,7 +274,7 @@ test "a sheet's path is listed as it was typed" with scenarios {
 
 test "--lab opens no editor, and creates no sheet" with scenarios {
   with_editor(() => {
-    write_file("/tmp/typed", good_core)
+    plan_typing(good_core)
     expect run_command("--lab site") == CommandResult { exit_code: 1, stdout: list_heading }
     expect run_command("--lab new").exit_code == 2
     expect read_file("site") == settings and read_file("new") is none
