@@ -2,7 +2,9 @@
 import server/scenarios { CommandResult, read_file, run_command, write_file }
 import ../main { list_sheet, plan_typing, temporary_files, with_editor, with_tool }
 import ../sample_site { settings, settings_with }
-import ./samples { cores_with_choices, good_core, good_sheet, kilauea, list_heading, rainier }
+import ./samples {
+  cores_with_choices, good_core, good_sheet, kilauea, list_heading, rainier, sheet_that_cancels_out,
+}
 
 test "the lab gets a row for every core" with scenarios {
   with_tool(() => {
@@ -90,6 +92,20 @@ test "a site in doubt only gives the azimuths that were checked or chosen" with 
 
       """
     expect list_sheet(rainier + lines) == CommandResult { exit_code: 1, stdout }
+  })
+}
+
+test "the chart's declination is added if the accepted cores cancel out" with scenarios {
+  with_tool(() => {
+    stdout = """
+      sheet,core,azimuth,plunge,method,note
+      site.txt,A,45.62,5.00,sun,checked
+      site.txt,B,45.62,5.00,sun,checked
+      site.txt,C,45.62,5.00,sun,checked
+      site.txt,D,114.80,5.00,chart,unchecked
+
+      """
+    expect list_sheet(sheet_that_cancels_out) == CommandResult { stdout }
   })
 }
 
@@ -269,6 +285,18 @@ test "a sheet's path is listed as it was typed" with scenarios {
     write_file("trip/site", settings + "a ? ? ? ?")
     path = each("./trip/site", "trip/./site", "trip//site")
     expect run_command("--lab {path}").stdout == "{list_heading}{path},a,,,,no reading\n"
+  })
+}
+
+test "with --lab, a mistake names its sheet as it was typed" with scenarios {
+  with_tool(() => {
+    write_file("trip/a.txt", rainier + "A ? ? ? 400\n")
+    stderr = """
+      orient: "missing.txt": no such file or folder
+      trip/./a.txt:6: the magnetic azimuth is "400", but should be degrees from 0 to 360
+
+      """
+    expect run_command("--lab missing.txt trip/./a.txt") == CommandResult { exit_code: 2, stderr }
   })
 }
 

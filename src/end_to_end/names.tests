@@ -1,7 +1,7 @@
 // Which names count as the same core, in one sheet or across several.
 import server/scenarios { CommandResult, run_command, write_file }
 import ../main { check_sheet, list_sheet, with_tool }
-import ./samples { rainier }
+import ./samples { list_heading, rainier }
 
 const first_core = "RA04-1 2026-07-14 9:42 123.5 31 plunge:42\n"
 
@@ -50,5 +50,15 @@ test "a name keeps its own dash, and a missing dash or a Cyrillic letter makes a
 
       """
     expect list_sheet(rainier + lines) == CommandResult { stdout }
+  })
+}
+
+test "a line with a blank Braille cell before its # is listed as a core" with scenarios {
+  with_tool(() => {
+    write_file("empty.txt", rainier)
+    write_file("trip/a.txt", "{rainier}\u{2800}#b 2026-07-14 9:42 123.5 31 plunge:7\n")
+    stdout = "{list_heading}./trip//a.txt,\u{2800}#b,45.62,7.00,sun,checked\n"
+    expect run_command("--lab --lab empty.txt ./trip//a.txt")
+      == CommandResult { exit_code: 1, stdout }
   })
 }

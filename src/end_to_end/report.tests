@@ -1,10 +1,10 @@
 // Checking a sheet with --no-edit: the report, the mistakes and the exit code.
 import time
-import server/scenarios { CommandResult, run_command }
+import server/scenarios { CommandResult, run_command, write_file }
 import ../by_hand { Hundredths, degrees }
 import ../main { check_sheet, with_tool }
 import ../sample_site { settings, settings_with, shadow_hundredths }
-import ./samples { cores_with_choices, good_report, good_sheet, rainier }
+import ./samples { cores_with_choices, good_report, good_sheet, rainier, sheet_that_cancels_out }
 
 test "it exits with 0 only if there are cores and all are accepted" with scenarios {
   with_tool(() => {
@@ -161,6 +161,109 @@ test "a plunge and a chosen compass don't show in the report" with scenarios {
 
       """
     expect check_sheet(rainier + cores_with_choices) == CommandResult { exit_code: 1, stdout }
+  })
+}
+
+test "a finer tolerance is rounded down, and a dial's 360 is north" with scenarios {
+  with_tool(() => {
+    deccan = settings_with("18.52", "73.86", "+5:30", "-0.5", tolerance: "2.999")
+    lines = """
+      DT-1 2026-02-03 9:15:30 10 308.01
+      DT-2 2026-02-03 9:15:30 20 318
+      DT-3 2026-02-03 14:05:45 330.26 3.49
+      DT-4 2026-02-03 14:05:45 360 30.74
+
+      """
+    stdout = """
+      core     sun    true  mag+dec  disagreement  result
+      DT-1  120.50  310.50   307.51          2.99  accepted
+      DT-2  120.50  320.50   317.50          3.00  REJECTED
+      DT-3  209.74    0.00     2.99          2.99  accepted
+      DT-4  209.74   29.74    30.24          0.50  accepted
+
+      Cores: 3 accepted, 1 rejected, 0 incomplete (tolerance 2.99)
+      Declination on the sheet: 359.50 (0.50 W)
+      Mean local declination: 359.33 (0.67 W)
+
+      """
+    expect check_sheet(deccan + lines) == CommandResult { exit_code: 1, stdout }
+  })
+}
+
+test "a sheet from a spreadsheet is read, with its settings last and its longitude east"
+    with scenarios {
+  with_tool(() => {
+    lines = [
+      "\u{feff}# tolerance = 9",
+      "BR#4\t2026-07-14\t09:42\t123.5\t31\t# dip = 40",
+      "BR#5\t2026-07-14\t10:05:00\t80\t353\t# dip = 40",
+      "",
+      "tolerance=3",
+      "declination=14.8",
+      "utc_offset=-07:00",
+      "longitude=238.2396",
+      "latitude=46.8529",
+    ]
+    stdout = """
+      core     sun   true  mag+dec  disagreement  result
+      BR#4  102.12  45.62    45.80          0.18  accepted
+      BR#5  107.24   7.24     7.80          0.56  accepted
+
+      Cores: 2 accepted, 0 rejected, 0 incomplete (tolerance 3.00)
+      Declination on the sheet: 14.80 (14.80 E)
+      Mean local declination: 14.43 (14.43 E)
+
+      """
+    expect check_sheet(lines.join("\r\n")) == CommandResult { stdout }
+  })
+}
+
+test "there's no mean if the accepted cores cancel out" with scenarios {
+  with_tool(() => {
+    stdout = """
+      core     sun   true  mag+dec  disagreement  result
+      A     102.12  45.62    24.80         20.82  accepted
+      B     102.12  45.62   144.80         99.18  accepted
+      C     102.12  45.62   264.80        140.82  accepted
+      D          -      -   114.80             -  incomplete: no date, time, shadow angle
+
+      Cores: 3 accepted, 0 rejected, 1 incomplete (tolerance 180.00)
+      Declination on the sheet: 14.80 (14.80 E)
+      Mean local declination: none, since the accepted cores cancel out
+
+      """
+    expect check_sheet(sheet_that_cancels_out) == CommandResult { exit_code: 1, stdout }
+  })
+}
+
+test "there's no mean if no core is accepted, and each row shows what it can" with scenarios {
+  with_tool(() => {
+    lines = """
+      A 2026-07-14 9:42 123.5 200
+      B ? 9:42 123.5 ?
+      C 2026-07-14 10:05 ? 353
+
+      """
+    stdout = """
+      core     sun   true  mag+dec  disagreement  result
+      A     102.12  45.62   214.80        169.18  REJECTED
+      B          -      -        -             -  incomplete: no date, magnetic azimuth
+      C     107.24      -     7.80             -  incomplete: no shadow angle
+
+      Cores: 0 accepted, 1 rejected, 2 incomplete (tolerance 3.00)
+      Declination on the sheet: 14.80 (14.80 E)
+      Mean local declination: none, since no core was accepted
+
+      """
+    expect check_sheet(rainier + lines) == CommandResult { exit_code: 1, stdout }
+  })
+}
+
+test "a mistake names its sheet without the /./ that was typed" with scenarios {
+  with_tool(() => {
+    write_file("trip/a.txt", rainier.replace("14.8", "?") + "A ? ? ? 10\n")
+    stderr = "trip/a.txt:4: declination is missing, and should be degrees east, from -180 to 360\n"
+    expect run_command("--no-edit trip/./a.txt") == CommandResult { exit_code: 2, stderr }
   })
 }
 

@@ -30,3 +30,12 @@ pub const cores_with_choices = """
   RA04-6 2026-07-14 11:41 10 200 plunge:-0.5 use:magnetic
 
   """
+
+// A tolerance of 180 accepts three cores whose implied declinations are a third of a turn apart.
+pub const sheet_that_cancels_out = rainier.replace("tolerance = 3", "tolerance = 180") + """
+  A 2026-07-14 9:42 123.5 10 plunge:5
+  B 2026-07-14 9:42 123.5 130 plunge:5
+  C 2026-07-14 9:42 123.5 250 plunge:5
+  D ? ? ? 100 plunge:5
+
+  """
