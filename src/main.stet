@@ -14,24 +14,24 @@ import ./sheet
 
 // Opens a site's orientation sheet in your editor, and then checks each core's sun-compass azimuth
 // against its magnetic one.
-data Options {
+data CommandLine {
   sheet: cli.File,
   more_sheets: List<cli.File>,  // only with --lab
-  no_edit: Bool,                // check the sheet as it is
-  lab: Bool,                    // print each core's azimuth and plunge as CSV, and edit nothing
-  decimals: Decimals?,          // with --lab, round the angles to 0, 1 or 2 decimals (default: 2)
+  options: Options,
 }
-  where lab or decimals is none, "--decimals needs --lab",
-    lab or more_sheets.is_empty(), "too many arguments for SHEET: expected 1"
+  where options.lab or options.decimals is none, "--decimals needs --lab",
+    options.lab or more_sheets.is_empty(), "too many arguments for SHEET: expected 1"
 
-Options is cli.Cli {
-  sheet as "SHEET", more_sheets as "MORE", decimals as "--decimals N"
+CommandLine is cli.Cli { sheet as "SHEET", more_sheets as "MORE" }
+
+// These are a record of their own so that `report_usage` can read them without a sheet.
+data Options {
+  no_edit: Bool,        // check the sheet as it is
+  lab: Bool,            // print each core's azimuth and plunge as CSV, and edit nothing
+  decimals: Decimals?,  // with --lab, round the angles to 0, 1 or 2 decimals (default: 2)
 }
 
-// The same command line with no sheet. It has to have each of the options above.
-data OptionsAlone { no_edit: Bool, lab: Bool, decimals: Decimals? }
-
-OptionsAlone is cli.Cli
+Options is cli.Cli { decimals as "--decimals N" }
 
 table Outcome | exit_code: u8 {
   all_good    | 0
@@ -44,7 +44,10 @@ claim never uses files except [files.read, editing.edit_sheet]
 
 fn main() -> u8 {
   claim run called or cli.read failed _
-  claim before run(given) { last cli.read<Options> returned parsed and parsed == given }
+  claim before run(given) {
+    last cli.read<CommandLine> returned parsed and parsed == given
+  }
+
   claim after run(_) failed _ { complain called }
   claim if check returned :all_good or list_for_lab returned :all_good { result == 0 }
   claim if check returned :needs_work or list_for_lab returned :needs_work { result == 1 }
@@ -57,8 +60,8 @@ fn main() -> u8 {
     check returned :all_good or list_for_lab returned :all_good or cli.read failed _
   }
 
-  options = cli.read<Options>("orient", reject_repeats: true) catch e { return report_usage(e) }
-  outcome = run(options) catch e {
+  command = cli.read<CommandLine>("orient", reject_repeats: true) catch e { return report_usage(e) }
+  outcome = run(command) catch e {
     match e {
       editing.NotSaved(failure) => complain("orient: {failure.message}")
       io.Error(failure) => complain("orient: {failure}")
@@ -75,54 +78,53 @@ fn main() -> u8 {
 fn report_usage(failure: cli.Error) -> u8 {
   if failure.reason is :too_few {
     words = Env.args()
-    _ = cli.parse<OptionsAlone>("orient", words.map(word => word[..])) catch e {
-      return cli.report(e)
-    }
+    _ = cli.parse<Options>("orient", words.map(word => word[..])) catch e { return cli.report(e) }
   }
 
   cli.report(failure)
 }
 
-fn run(options: Options) -> Outcome {
+fn run(command: CommandLine) -> Outcome {
   // The outcome is that of checking the sheet that was named, as it was read or as it was edited.
   claim before check(_, text) {
-    if options.no_edit {
+    if command.options.no_edit {
       any io.read_text(from, _) returned contents {
-        from == options.sheet.path() and contents == text
+        from == command.sheet.path() and contents == text
       }
     } else {
       any editing.edit_sheet(from) returned edited {
-        from == options.sheet.path() and edited == text
+        from == command.sheet.path() and edited == text
       }
     }
   }
 
-  claim if succeeds and not options.lab {
+  claim if succeeds and not command.options.lab {
     check.calls.size == 1 and last check returned outcome and outcome == result
   }
 
   // With --lab, it's that of listing all of the sheets that were named, in order.
   claim before list_for_lab(files, _) {
-    options.lab and identical(files, [options.sheet] + options.more_sheets)
+    command.options.lab and identical(files, [command.sheet] + command.more_sheets)
   }
 
   // The list has the decimals that were asked for, or else two.
-  claim before list_for_lab(_, decimals) { decimals == (options.decimals else 2) }
+  claim before list_for_lab(_, decimals) { decimals == (command.options.decimals else 2) }
 
-  claim if succeeds and options.lab {
+  claim if succeeds and command.options.lab {
     check never called
       and list_for_lab.calls.size == 1
       and last list_for_lab returned outcome
       and outcome == result
   }
 
-  claim if options.no_edit or options.lab { editing.edit_sheet never called }
+  claim if command.options.no_edit or command.options.lab { editing.edit_sheet never called }
 
+  options = command.options
   if options.lab {
-    return list_for_lab([options.sheet] + options.more_sheets, options.decimals else 2)
+    return list_for_lab([command.sheet] + command.more_sheets, options.decimals else 2)
   }
 
-  path = options.sheet.path()
+  path = command.sheet.path()
   text = if options.no_edit { io.read_text(path) } else { editing.edit_sheet(path) }
   check(path, text)
 }
