@@ -4,8 +4,8 @@ import codec
 import exec
 import file_changes
 import io
-import system
 import user
+import ./messages { complain }
 
 // What a sheet that doesn't exist yet starts as.
 const template: [u8] = embed "template.txt"
@@ -118,8 +118,7 @@ pub fn edit_sheet(path: Path) -> Text {
   } else if opened.bytes is none {
     fail NotSaved { message: "nothing was filled in, so {path} wasn't created. {wait_advice()}" }
   } else {
-    notice = "orient: the sheet wasn't changed in the editor. {wait_advice()}"
-    Log.line(system.unquoted_line(notice))
+    complain("orient: the sheet wasn't changed in the editor. {wait_advice()}")
     if io.read(path) != edited.bytes {
       fail NotSaved { message: "{changed_meanwhile(path)}, so it wasn't checked" }
     }

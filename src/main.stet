@@ -2,12 +2,12 @@ must only panic explicitly
 
 import cli
 import io
-import system
 import ./angles { Decimals }
 import ./cores
 import ./editing
 import ./lab
 import ./listing
+import ./messages { complain }
 import ./repeats { Source }
 import ./report
 import ./sheet
@@ -262,11 +262,4 @@ fn section_of(source: Source) -> listing.Section {
 fn mistake_text(path: Str, mistake: sheet.Mistake) -> Text {
   line = if mistake.line is some(number) { ":{number}" } else { "" }
   "{path}{line}: {mistake.message}"
-}
-
-// Prints one line on standard error, with any control characters escaped.
-fn complain(message: Str) {
-  claim Log.line.calls.size == 1 and Log.line(system.unquoted_line(message)) called
-
-  Log.line(system.unquoted_line(message))
 }
