@@ -102,29 +102,45 @@ pub fn edit_sheet(path: Path) -> Text {
   bytes: [u8] = if opened.bytes is some(existing) { existing } else { template }
   original = bytes.utf8() else fail io.error(path, :not_utf8)
   edited = run_editor(original)
-  if edited != original and edited.is_blank() {
-    effect = if opened.bytes is none { "created" } else { "changed" }
-    fail NotSaved { message: "the edit was empty, so {path} wasn't {effect}" }
-  }
-
-  if is_garbled(original, edited) {
-    why = "the editor didn't save UTF-8, or a new word has U+FFFD, so {path} wasn't changed"
-    loss = "Characters that weren't UTF-8 are lost"
-    fail NotSaved { message: "{why}. {loss}. {rescue(spare_path(), edited)}" }
-  }
-
-  if edited != original {
-    save(path, opened, edited)
-  } else if opened.bytes is none {
-    fail NotSaved { message: "nothing was filled in, so {path} wasn't created. {wait_advice()}" }
-  } else {
-    complain("orient: the sheet wasn't changed in the editor. {wait_advice()}")
-    if io.read(path) != edited.bytes {
-      fail NotSaved { message: "{changed_meanwhile(path)}, so it wasn't checked" }
+  is_new = opened.bytes is none
+  match ending_of(original, edited, is_new) {
+    :changed => save(path, opened, edited)
+    :unchanged => confirm_unchanged(path, edited)
+    :untouched_template => fail NotSaved {
+      message: "nothing was filled in, so {path} wasn't created. {wait_advice()}",
+    }
+    :emptied => {
+      effect = if is_new { "created" } else { "changed" }
+      fail NotSaved { message: "the edit was empty, so {path} wasn't {effect}" }
+    }
+    :garbled => {
+      why = "the editor didn't save UTF-8, or a new word has U+FFFD, so {path} wasn't changed"
+      loss = "Characters that weren't UTF-8 are lost"
+      fail NotSaved { message: "{why}. {loss}. {rescue(spare_path(), edited)}" }
     }
   }
 
   edited
+}
+
+// What became of the text in the editor.
+type Ending = changed | unchanged | untouched_template | emptied | garbled
+
+fn ending_of(original: Str, edited: Str, is_new: Bool) -> Ending {
+  if edited == original {
+    return if is_new { :untouched_template } else { :unchanged }
+  }
+
+  if edited.is_blank() { return :emptied }
+  if is_garbled(original, edited) { :garbled } else { :changed }
+}
+
+// Says that no edit arrived, and fails unless the sheet still holds the text that will be checked.
+fn confirm_unchanged(path: Path, text: Str) {
+  complain("orient: the sheet wasn't changed in the editor. {wait_advice()}")
+  if io.read(path) != text.bytes {
+    fail NotSaved { message: "{changed_meanwhile(path)}, so it wasn't checked" }
+  }
 }
 
 // An editor that returned at once looks just like one that was closed with no change.
@@ -219,11 +235,11 @@ fn run_editor(text: Str) -> Text {
 }
 
 fn editor_failure(status: exec.ExitStatus) -> Text {
-  ending: Text = match status {
+  how: Text = match status {
     :exited(code) => "exited with {code}"
     :killed(signal) => "was ended by signal {signal}"
     else => "couldn't be run"
   }
 
-  "the editor {ending}, so the sheet wasn't changed"
+  "the editor {how}, so the sheet wasn't changed"
 }
