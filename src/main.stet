@@ -7,6 +7,7 @@ import ./cores
 import ./editing
 import ./lab
 import ./listing
+import ./loading
 import ./messages { complain }
 import ./repeats { Source }
 import ./report
@@ -143,18 +144,12 @@ fn check(path: Path, text: Str) -> Outcome {
     }
   }
 
-  // A sheet with mistakes gets no report, and each mistake is pointed out.
-  claim if sheet.parse(text) fails invalid {
-    succeeds and result == :no_report and io.printed() == [] and every mistake in invalid.mistakes {
-      complain(mistake_text(path.display(), mistake)) called
-    }
-  }
+  // A sheet with mistakes gets no report, and `parse_sheet` points each of them out.
+  claim loading.parse_sheet(path.display(), text) called
+  claim if sheet.parse(text) fails _ { succeeds and result == :no_report and io.printed() == [] }
 
-  parsed = sheet.parse(text) catch invalid {
-    for mistake in invalid.mistakes { complain(mistake_text(path.display(), mistake)) }
-    return :no_report
-  }
-
+  // Mistakes name the sheet as the messages about opening and saving it do, with no /./ in it.
+  parsed = loading.parse_sheet(path.display(), text) else return :no_report
   findings = parsed.cores.map(core => cores.assess(parsed.site, core))
   io.write_stdout(report.render(parsed.site, findings))
 
@@ -163,16 +158,11 @@ fn check(path: Path, text: Str) -> Outcome {
 }
 
 fn list_for_lab(files: [cli.File], decimals: Decimals) -> Outcome {
-  // Every sheet is looked at, whatever is wrong with the ones before it.
-  claim every file in files { read_source(file) called }
-
-  // Nothing is printed unless every sheet was read, and no name is in two of them.
+  // There's a list exactly when these sheets were loaded, and it's of them.
+  claim before loading.read_sheets(given) { identical(given, files) }
+  claim print_list called or loading.read_sheets returned none
   claim before print_list(sources, _) {
-    sources.size == files.size and repeats.find(sources).is_empty() and every at, file in files {
-      any read_source(given) returned found {
-        identical(given, file) and identical(found, some(sources[at]))
-      }
-    }
+    last loading.read_sheets returned found and identical(found, some(sources))
   }
 
   claim before print_list(_, given) { given == decimals }
@@ -181,60 +171,8 @@ fn list_for_lab(files: [cli.File], decimals: Decimals) -> Outcome {
     print_list.calls.size == 1 and last print_list returned outcome and outcome == result
   }
 
-  // A repeat is pointed out.
-  claim after repeats.find(_) returned found {
-    every repeat in found { complain(mistake_text(repeat.path, repeat.mistake)) called }
-  }
-
-  // Only a repeat or a bad sheet keeps the list from being printed.
-  claim print_list called
-    or read_source returned none
-    or any repeats.find(_) returned found { not found.is_empty() }
-
-  sources = files.filter_map(file => read_source(file))
-  repeated = repeats.find(sources)
-  for repeat in repeated { complain(mistake_text(repeat.path, repeat.mistake)) }
-  if sources.size < files.size or not repeated.is_empty() { return :no_report }
-
+  sources = loading.read_sheets(files) else return :no_report
   print_list(sources, decimals)
-}
-
-// Returns none after saying why the sheet can't be listed.
-fn read_source(file: cli.File) -> Source? {
-  claim before io.read_text(from, _) { from == file.path() }
-  claim io.read_text called
-  claim after io.read_text(_, _) failed _ { result is none and complain called }
-  claim after io.read_text(_, _) returned text {
-    any parse_source(path, given) returned found {
-      path == file.text() and given == text and identical(found, result)
-    }
-  }
-
-  text = io.read_text(file.path()) catch e {
-    complain("orient: {e}")
-    return none
-  }
-
-  parse_source(file.text(), text)
-}
-
-// Returns none after pointing out each mistake.
-fn parse_source(path: Str, text: Str) -> Source? {
-  claim if sheet.parse(text) returns parsed {
-    result is some(source) and source.path == path and identical(source.sheet, parsed)
-  }
-
-  claim if sheet.parse(text) fails invalid {
-    result is none
-      and every mistake in invalid.mistakes { complain(mistake_text(path, mistake)) called }
-  }
-
-  parsed = sheet.parse(text) catch invalid {
-    for mistake in invalid.mistakes { complain(mistake_text(path, mistake)) }
-    return none
-  }
-
-  Source { path, sheet: parsed }
 }
 
 fn print_list(sources: [Source], decimals: Decimals) -> Outcome {
@@ -257,9 +195,4 @@ fn section_of(source: Source) -> listing.Section {
   claim result.path == source.path and result.rows == lab.rows(source.sheet)
 
   listing.Section { path: source.path, rows: lab.rows(source.sheet) }
-}
-
-fn mistake_text(path: Str, mistake: sheet.Mistake) -> Text {
-  line = if mistake.line is some(number) { ":{number}" } else { "" }
-  "{path}{line}: {mistake.message}"
 }
