@@ -37,7 +37,7 @@ Options is cli.Cli { decimals as "--decimals N" }
 table Outcome | exit_code: u8 {
   all_good    | 0
   needs_work  | 1
-  no_report   | 2
+  no_result   | 2  // there's no report or list, or it couldn't be printed
 }
 
 // Nothing is written except through `edit_sheet`, whose claims say what it may write.
@@ -52,7 +52,7 @@ fn main() -> u8 {
   claim after run(_) failed _ { complain called }
   claim if check returned :all_good or list_for_lab returned :all_good { result == 0 }
   claim if check returned :needs_work or list_for_lab returned :needs_work { result == 1 }
-  claim if check returned :no_report or list_for_lab returned :no_report or run failed _ {
+  claim if check returned :no_result or list_for_lab returned :no_result or run failed _ {
     result == 2
   }
 
@@ -68,7 +68,7 @@ fn main() -> u8 {
       io.Error(failure) => complain("orient: {failure}")
     }
 
-    return Outcome.no_report.exit_code
+    return Outcome.no_result.exit_code
   }
 
   outcome.exit_code
@@ -136,7 +136,7 @@ fn check(path: Path, text: Str) -> Outcome {
     findings = parsed.cores.map(core => cores.assess(parsed.site, core))
     if succeeds {
       io.printed() == report.render(parsed.site, findings).bytes
-        and result != :no_report
+        and result != :no_result
         and (result == :all_good)
           == (findings.size > 0 and every finding in findings { finding.verdict is :accepted(_) })
     } else {
@@ -146,10 +146,10 @@ fn check(path: Path, text: Str) -> Outcome {
 
   // A sheet with mistakes gets no report, and `parse_sheet` points each of them out.
   claim loading.parse_sheet(path.display(), text) called
-  claim if sheet.parse(text) fails _ { succeeds and result == :no_report and io.printed() == [] }
+  claim if sheet.parse(text) fails _ { succeeds and result == :no_result and io.printed() == [] }
 
   // Mistakes name the sheet as the messages about opening and saving it do, with no /./ in it.
-  parsed = loading.parse_sheet(path.display(), text) else return :no_report
+  parsed = loading.parse_sheet(path.display(), text) else return :no_result
   findings = parsed.cores.map(core => cores.assess(parsed.site, core))
   io.write_stdout(report.render(parsed.site, findings))
 
@@ -166,12 +166,12 @@ fn list_for_lab(files: [cli.File], decimals: Decimals) -> Outcome {
   }
 
   claim before print_list(_, given) { given == decimals }
-  claim if print_list never called { succeeds and result == :no_report and io.printed() == [] }
+  claim if print_list never called { succeeds and result == :no_result and io.printed() == [] }
   claim if print_list called and succeeds {
     print_list.calls.size == 1 and last print_list returned outcome and outcome == result
   }
 
-  sources = loading.read_sheets(files) else return :no_report
+  sources = loading.read_sheets(files) else return :no_result
   print_list(sources, decimals)
 }
 
