@@ -40,6 +40,8 @@ pub data Finding {
   verdict: Verdict,
 }
 
+pub fn Finding.sun_warning(self) -> sun.Warning? { (try @sun).warning() }
+
 // Whether two angles, in hundredths of a degree, differ only by whole turns.
 pub spec fn same_direction(a: Int, b: Int) -> Bool { (a - b) % 36_000 == 0 }
 

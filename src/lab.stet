@@ -1,7 +1,6 @@
 // Settles on one final orientation for each of a site's cores.
 import ./angles { Azimuth, Plunge, normalize }
 import ./cores { Compass, Core, Finding, Site, Verdict, same_direction }
-import ./report
 import ./sheet { Sheet }
 
 // The sun compass, or the magnetic one with the mean local declination or the sheet's.
@@ -101,7 +100,7 @@ fn row(site: Site, overall: Survey, finding: Finding) -> Row {
     is_settled(result, none, :rejected)
   } else if overall.is_in_doubt {
     is_settled(result, none, :site_in_doubt)
-  } else if has_sun and finding.sun is some(seen) and report.sun_warning(seen) is not none {
+  } else if has_sun and finding.sun is some(seen) and seen.warning() is not none {
     is_settled(result, none, :sun_warning)
   } else {
     is_settled(result, if has_sun { :sun } else { :magnetic }, :unchecked)
@@ -121,7 +120,7 @@ fn row(site: Site, overall: Survey, finding: Finding) -> Row {
   core = finding.core
   by_sun = finding.true_azimuth.map(azimuth => Bearing { azimuth, method: :sun })
   by_needle = core.magnetic.map(reading => magnetic_bearing(site, overall, reading))
-  warning = if finding.sun is some(seen) { report.sun_warning(seen) } else { none }
+  warning = finding.sun_warning()
   is_accepted = finding.verdict is :accepted(_)
   is_impossible = warning is some(:below_horizon) and not is_accepted
   (bearing, note): (Bearing?, Note) = match (core.chosen, by_sun, by_needle) {

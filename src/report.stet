@@ -2,16 +2,9 @@
 import unicode
 import ./angles { Azimuth, Degrees }
 import ./cores { Core, Finding, Site }
-import ./sun
 
 const headings: List<Text> = ["core", "sun", "true", "mag+dec", "disagreement", "result"]
 const alignments: List<unicode.Align> = [:left, :right, :right, :right, :right]
-
-// Refraction shows the sun's edge until its center is almost a degree below the horizon.
-const lowest_visible_elevation = -1.0
-
-// Any higher, and a watch that's a minute off can move the azimuth by 3 degrees or more.
-const highest_reliable_elevation = 85.0
 
 pub fn render(site: Site, findings: [Finding]) -> Text {
   // The table has every finding's row, in order, and the last line has their mean.
@@ -96,7 +89,7 @@ fn row(finding: Finding) -> List<Text> {
     :incomplete => ("-", "incomplete: no {gaps(finding.core).join(", ")}")
   }
 
-  warning = if finding.sun is some(position) { sun_warning(position) } else { none }
+  warning = finding.sun_warning()
   [
     finding.core.name,
     azimuth_cell(finding.sun?.azimuth),
@@ -118,17 +111,6 @@ fn gaps(core: Core) -> List<Text> {
   if core.shadow_angle is none { names.push("shadow angle") }
   if core.magnetic is none { names.push("magnetic azimuth") }
   names
-}
-
-pub table SunWarning | text: Str {
-  below_horizon      | "the sun was below the horizon"
-  almost_overhead    | "the sun was almost overhead"
-}
-
-pub fn sun_warning(position: sun.Position) -> SunWarning? {
-  if position.elevation < lowest_visible_elevation { return :below_horizon }
-  if position.elevation > highest_reliable_elevation { return :almost_overhead }
-  none
 }
 
 fn declination_text(declination: Azimuth) -> Text {

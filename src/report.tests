@@ -62,16 +62,6 @@ test "a doubtful sun is pointed out, and doesn't change the verdict" {
     .contains("accepted (warning: the sun was almost overhead)\n")
 }
 
-fn warning_at(elevation: F64) -> Text? {
-  Text(try sun_warning(sun.Position { azimuth: 0, elevation })?.text)
-}
-
-test "a sun that's exactly at a limit gets no warning" {
-  expect warning_at(each(-90.0, -1.000001)) == "the sun was below the horizon"
-  expect warning_at(each(-1.0, 0.0, 85.0)) is none
-  expect warning_at(each(85.000001, 90.0)) == "the sun was almost overhead"
-}
-
 test "a core's name can't send commands to the terminal" {
   expect not report_on("a\u{1b}[2J ? ? ? ?").contains("\u{1b}")
 }

@@ -20,6 +20,24 @@ pub data LocalTime { date: time.Date, time: time.TimeOfDay, utc_offset: time.Off
 // The elevation is in degrees above the horizon.
 pub data Position { azimuth: Azimuth, elevation: F64 }
 
+// Why an azimuth from the sun is doubtful. The report prints it, and it can keep one from the lab.
+pub table Warning | text: Str {
+  below_horizon   | "the sun was below the horizon"
+  almost_overhead | "the sun was almost overhead"
+}
+
+// Refraction shows the sun's edge until its center is almost a degree below the horizon.
+const lowest_visible_elevation = -1.0
+
+// Any higher, and a watch that's a minute off can move the azimuth by 3 degrees or more.
+const highest_reliable_elevation = 85.0
+
+pub fn Position.warning(self) -> Warning? {
+  if @elevation < lowest_visible_elevation { return :below_horizon }
+  if @elevation > highest_reliable_elevation { return :almost_overhead }
+  none
+}
+
 // Noon UT on January 1, 2000, from which the series count.
 const j2000 = Moment.from_seconds(946_728_000)
 

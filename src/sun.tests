@@ -88,3 +88,13 @@ test "matches them a little less closely on every day from 1900 to 2099, in any 
 test "any place and time has a sun" (place: Place, local: LocalTime) {
   expect -90.0 <= position(place, local).elevation <= 90.0
 }
+
+fn warning_at(elevation: F64) -> Text? {
+  Text(try Position { azimuth: 0, elevation }.warning()?.text)
+}
+
+test "a sun that's exactly at a limit gets no warning" {
+  expect warning_at(each(-90.0, -1.000001)) == "the sun was below the horizon"
+  expect warning_at(each(-1.0, 0.0, 85.0)) is none
+  expect warning_at(each(85.000001, 90.0)) == "the sun was almost overhead"
+}
