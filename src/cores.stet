@@ -120,6 +120,10 @@ pub fn assess(site: Site, core: Core) -> Finding {
   Finding { core, sun: position, true_azimuth, corrected_magnetic, verdict }
 }
 
+pub fn assess_all(site: Site, cores: [Core]) -> List<Finding> {
+  cores.map(core => assess(site, core))
+}
+
 // Writing a core's time in another zone, with that zone's offset, changes nothing that's worked
 // out.
 pub proof fn zone_changes_no_finding(site: Site, core: Core, other: sun.LocalTime) {
@@ -190,6 +194,25 @@ fn judge(site: Site, true_azimuth: Azimuth, magnetic: Azimuth) -> Verdict {
   } else {
     :rejected(comparison)
   }
+}
+
+pub data Tally { accepted: Int, rejected: Int, incomplete: Int }
+
+pub fn tally(findings: [Finding]) -> Tally {
+  claim result.accepted == findings.count(finding => finding.verdict is :accepted(_))
+  claim result.rejected == findings.count(finding => finding.verdict is :rejected(_))
+  claim result.incomplete == findings.count(finding => finding.verdict is :incomplete)
+
+  var accepted = 0, rejected = 0, incomplete = 0
+  for finding in findings {
+    match finding.verdict {
+      :accepted(_) => accepted += 1
+      :rejected(_) => rejected += 1
+      :incomplete => incomplete += 1
+    }
+  }
+
+  Tally { accepted, rejected, incomplete }
 }
 
 // Returns none if no core was accepted, or if their declinations cancel out.

@@ -1,6 +1,6 @@
 // Settles on one final orientation for each of a site's cores.
 import ./angles { Azimuth, Plunge, normalize }
-import ./cores { Compass, Core, Finding, Site, Verdict, same_direction }
+import ./cores { Compass, Core, Finding, Site, Tally, Verdict, same_direction }
 import ./sheet { Sheet }
 
 // The sun compass, or the magnetic one with the mean local declination or the sheet's.
@@ -53,7 +53,7 @@ pub fn rows(given: Sheet) -> List<Row> {
     result == findings.map(finding => row(given.site, survey(findings), finding))
   }
 
-  findings = given.cores.map(core => cores.assess(given.site, core))
+  findings = cores.assess_all(given.site, given.cores)
   overall = survey(findings)
   findings.map(finding => row(given.site, overall, finding))
 }
@@ -68,8 +68,7 @@ fn survey(findings: [Finding]) -> Survey {
     result.local_declination is none
   }
 
-  accepted = findings.count(finding => finding.verdict is :accepted(_))
-  rejected = findings.count(finding => finding.verdict is :rejected(_))
+  Tally { accepted, rejected, .. } = cores.tally(findings)
   is_in_doubt = rejected > 0 and rejected >= accepted
   is_reliable = accepted >= fewest_cores_for_mean and not is_in_doubt
   Survey {

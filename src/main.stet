@@ -150,7 +150,7 @@ fn check(path: Path, text: Str) -> Outcome {
 
   // Mistakes name the sheet as the messages about opening and saving it do, with no /./ in it.
   parsed = loading.parse_sheet(path.display(), text) else return :no_result
-  findings = parsed.cores.map(core => cores.assess(parsed.site, core))
+  findings = cores.assess_all(parsed.site, parsed.cores)
   io.write_stdout(report.render(parsed.site, findings))
 
   is_done = not findings.is_empty() and findings.all(finding => finding.verdict is :accepted(_))

@@ -1,7 +1,7 @@
 // The table of cores and the summary below it.
 import unicode
 import ./angles { Azimuth, Degrees }
-import ./cores { Core, Finding, Site }
+import ./cores { Core, Finding, Site, Tally }
 
 const headings: List<Text> = ["core", "sun", "true", "mag+dec", "disagreement", "result"]
 const alignments: List<unicode.Align> = [:left, :right, :right, :right, :right]
@@ -14,26 +14,16 @@ pub fn render(site: Site, findings: [Finding]) -> Text {
     none => result.ends_with("no core was accepted\n") or result.ends_with("cancel out\n")
   }
 
-  // It shows nothing of a finding but its row, and its part in the tally.
-  claim result == layout(site, findings.map(row), tally(findings))
+  // It shows nothing of a finding but its row, and its part in the tally and the mean.
+  claim result
+    == layout(site, findings.map(row), cores.tally(findings), cores.mean_declination(findings))
 
-  layout(site, findings.map(row), tally(findings))
+  layout(site, findings.map(row), cores.tally(findings), cores.mean_declination(findings))
 }
 
-data Tally { accepted: Int, rejected: Int, incomplete: Int, mean: Azimuth? }
-
-fn tally(findings: [Finding]) -> Tally {
-  Tally {
-    accepted: findings.count(finding => finding.verdict is :accepted(_)),
-    rejected: findings.count(finding => finding.verdict is :rejected(_)),
-    incomplete: findings.count(finding => finding.verdict is :incomplete),
-    mean: cores.mean_declination(findings),
-  }
-}
-
-fn layout(site: Site, take rows: List<List<Text>>, totals: Tally) -> Text {
-  Tally { accepted, rejected, incomplete, .. } = totals
-  mean = match totals.mean {
+fn layout(site: Site, take rows: List<List<Text>>, totals: Tally, mean: Azimuth?) -> Text {
+  Tally { accepted, rejected, incomplete } = totals
+  mean_text = match mean {
     some(declination) => declination_text(declination)
     none if accepted == 0 => "none, since no core was accepted"
     none => "none, since the accepted cores cancel out"
@@ -43,7 +33,7 @@ fn layout(site: Site, take rows: List<List<Text>>, totals: Tally) -> Text {
     {unicode.format_table([headings] + rows, alignments)}
     Cores: {accepted} accepted, {rejected} rejected, {incomplete} incomplete (tolerance {site.tolerance})
     Declination on the sheet: {declination_text(site.declination)}
-    Mean local declination: {mean}
+    Mean local declination: {mean_text}
 
     """
 }
@@ -56,7 +46,10 @@ pub proof fn extras_change_no_report(site: Site, findings: [Finding], others: [F
   }
 
   cores.extras_change_no_mean(findings, others)
-  prove if tally(findings) returns before and tally(others) returns after { before == after }
+  prove if cores.tally(findings) returns before and cores.tally(others) returns after {
+    before == after
+  }
+
   prove every at, other in others {
     if row(findings[at]) returns before and row(other) returns after { before == after }
   }

@@ -7,7 +7,7 @@ fn report_on(lines: Str, tolerance: Str = "3") -> Text {
 
 fn report_of(text: Str) -> Text {
   parsed = sheet.parse(text)
-  render(parsed.site, parsed.cores.map(core => cores.assess(parsed.site, core)))
+  render(parsed.site, cores.assess_all(parsed.site, parsed.cores))
 }
 
 test "each core has a row, and the summary follows" {
