@@ -93,18 +93,39 @@ pub fn utc_offset(text: Str) -> time.Offset? {
 // Returns what a core's name is compared by, which leaves out its case, the kind of each dash and
 // the characters that don't show. Returns none if nothing shows, or if it's a comment in disguise.
 pub fn core_key(name: Str) -> Text? {
-  if name.chars.first_where(c => not is_ignorable(c)) == '#' { return none }
+  if is_disguised_comment(name) { return none }
 
   var visible = ""
   for c in name.chars {
-    match c {
-      '\u{0}'..='\u{1f}' | '\u{7f}'..='\u{9f}' | '\u{2800}' => {}  // controls and blank Braille
-      '\u{2010}'..='\u{2015}' | '\u{2212}' => visible.push('-')
-      else => if not is_ignorable(c) { visible.push_char(c) }
+    match look_of(c) {
+      :white_space | :other_unseen => {}
+      :dash => visible.push('-')
+      :itself => visible.push_char(c)
     }
   }
 
   if visible.is_empty() { none } else { unicode.name_key(visible) }
 }
 
-fn is_ignorable(c: Char) -> Bool { c.is_space() or unicode.is_default_ignorable(c) }
+// A # after nothing but white space, such as a no-break space, looks like a core that's commented
+// out. After any other unseen character it's part of a name, by a rule in NOTES.md, since refusing
+// that would take the report away from sheets that have always had one.
+fn is_disguised_comment(name: Str) -> Bool {
+  name.chars.first_where(c => look_of(c) is not :white_space) == '#'
+}
+
+// How a character in a name looks. The first two don't show.
+type Look =
+  | white_space   // including the zero-width kinds, and all else that Unicode says to ignore
+  | other_unseen  // any other control character, or the blank Braille cell
+  | dash
+  | itself
+
+fn look_of(c: Char) -> Look {
+  if c.is_space() or unicode.is_default_ignorable(c) { return :white_space }
+  match c {
+    '\u{0}'..='\u{1f}' | '\u{7f}'..='\u{9f}' | '\u{2800}' => :other_unseen
+    '\u{2010}'..='\u{2015}' | '\u{2212}' => :dash
+    else => :itself
+  }
+}
