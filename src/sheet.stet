@@ -1,5 +1,6 @@
 // Reads an orientation sheet, which has a `name = value` line for each of the site's settings and a
 // line for each core.
+import ./angles { Azimuth }
 import ./cores { Core, Site }
 import ./sun
 import ./values
@@ -23,7 +24,6 @@ table Setting | expected: Str {
 }
 
 const gap = "?"
-const expected_dial_reading = "degrees from 0 to 360"
 
 const expected_core = "a core's name, date, time, shadow angle and magnetic azimuth"
   + " (with {gap} for a gap), or setting = value"
@@ -34,8 +34,12 @@ data Entry { line: Int, text: Text }
 // What follows `plunge:` and `use:` on a core's line.
 data Extras { plunge: Str? = none, compass: Str? = none }
 
-// A word after the magnetic azimuth that has neither label, or repeats one.
-data StrayWord { word: Text }
+// A core's line, split into its columns. None of their values has been read yet.
+data Columns { name: Str, date: Str, clock: Str, shadow: Str, magnetic: Str, extras: Extras }
+
+// Why a line doesn't have a core's columns. A stray word is one after the magnetic azimuth that has
+// neither label, or repeats one.
+type BadColumns = too_few | stray_word(Text)
 
 type Parser {
   settings: Map<Setting, Entry> = Map(),
@@ -178,59 +182,29 @@ fn Parser.add_setting(edit self, line: Int, name: Str, text: Str) {
 }
 
 fn Parser.add_core(edit self, line: Int, content: Str) {
-  words = content.words().list()
-  [name, date, clock, shadow, magnetic, ..] =
-    words else return @add_mistake(line, "expected {expected_core}")
-  extras = read_extras(words[5..]) catch stray {
-    advice = "Only plunge: and use: may follow, once each, so \"{stray.word}\" can't"
-    return @add_mistake(line, "expected {expected_core}. {advice}")
-  }
-
-  key = values.core_key(name) else {
+  columns = split_columns(content) catch bad { return @add_mistake(line, bad.message()) }
+  key = values.core_key(columns.name) else {
     advice = "this line starts with a character that doesn't show, which should be deleted"
     return @add_mistake(line, advice)
   }
 
-  // A core that's listed twice would count twice in the mean.
-  first_line = @line_by_core_name.get_or_insert(key, line)
-  if first_line != line {
-    @add_mistake(line, "core {name} is already on line {first_line}")
-  }
-
-  core = Core {
-    name,
-    line,
-    date: @reading(line, date, "the date", "YYYY-MM-DD, from 1900 to 2099", values.date),
-    time: @reading(line, clock, "the time", "HH:MM or HH:MM:SS", values.time_of_day),
-    shadow_angle: @reading(
-      line,
-      shadow,
-      "the shadow angle",
-      expected_dial_reading,
-      values.dial_reading,
-    ),
-    magnetic: @reading(
-      line,
-      magnetic,
-      "the magnetic azimuth",
-      expected_dial_reading,
-      values.dial_reading,
-    ),
-    plunge: @reading(
-      line,
-      extras.plunge else gap,
-      "the plunge",
-      "degrees from -90 to 90",
-      values.plunge,
-    ),
-    chosen: if extras.compass is some(text) {
-      @value(line, text, "the compass to use", "sun or magnetic", values.compass)
-    } else {
-      none
-    },
-  }
-
+  @check_for_repeat(line, columns.name, key)
+  core = @read_core(line, columns)
   @cores.push(core)
+}
+
+fn split_columns(content: Str) -> Columns {
+  words = content.words().list()
+  [name, date, clock, shadow, magnetic, ..] = words else fail BadColumns.too_few
+  Columns { name, date, clock, shadow, magnetic, extras: read_extras(words[5..]) }
+}
+
+fn BadColumns.message(self) -> Text {
+  match self {
+    :too_few => "expected {expected_core}"
+    :stray_word(word) =>
+      "expected {expected_core}. Only plunge: and use: may follow, once each, so \"{word}\" can't"
+  }
 }
 
 fn read_extras(words: [Str]) -> Extras {
@@ -244,11 +218,43 @@ fn read_extras(words: [Str]) -> Extras {
     match word.cut(':') {
       ("plunge", some(text)) if extras.plunge is none => extras.plunge = text
       ("use", some(text)) if extras.compass is none => extras.compass = text
-      else => fail StrayWord { word }
+      else => fail BadColumns.stray_word(word)
     }
   }
 
   extras
+}
+
+// A core that's listed twice would count twice in the mean.
+fn Parser.check_for_repeat(edit self, line: Int, name: Str, key: Str) {
+  first_line = @line_by_core_name.get_or_insert(key, line)
+  if first_line != line {
+    @add_mistake(line, "core {name} is already on line {first_line}")
+  }
+}
+
+// A value that can't be read adds a mistake, and is left as a gap.
+fn Parser.read_core(edit self, line: Int, columns: Columns) -> Core {
+  Columns { name, date, clock, shadow, magnetic, extras } = columns
+  plunge = extras.plunge else gap
+  Core {
+    name,
+    line,
+    date: @reading(line, date, "the date", "YYYY-MM-DD, from 1900 to 2099", values.date),
+    time: @reading(line, clock, "the time", "HH:MM or HH:MM:SS", values.time_of_day),
+    shadow_angle: @dial_reading(line, shadow, "the shadow angle"),
+    magnetic: @dial_reading(line, magnetic, "the magnetic azimuth"),
+    plunge: @reading(line, plunge, "the plunge", "degrees from -90 to 90", values.plunge),
+    chosen: if extras.compass is some(text) {
+      @value(line, text, "the compass to use", "sun or magnetic", values.compass)
+    } else {
+      none
+    },
+  }
+}
+
+fn Parser.dial_reading(edit self, line: Int, text: Str, label: Str) -> Azimuth? {
+  @reading(line, text, label, "degrees from 0 to 360", values.dial_reading)
 }
 
 // Returns none for a gap, or after adding a mistake.
@@ -284,7 +290,7 @@ fn Parser.value<T: Plain>(
 fn Parser.setting<T: Plain>(edit self, setting: Setting, convert: fn(Str) -> T?) -> T? {
   entry = @settings.get(setting)
   if entry is some(Entry { line, text }) and not text.is_empty() and text != gap {
-    return @reading(line, text, setting.name, setting.expected, convert)
+    return @value(line, text, setting.name, setting.expected, convert)
   }
 
   @add_mistake(entry?.line, "{setting.name} is missing, and should be {setting.expected}")

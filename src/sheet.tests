@@ -1,6 +1,6 @@
 import time
 import unicode
-import ./angles { Azimuth, Plunge }
+import ./angles { Plunge }
 import ./cores { Compass, FieldDate }
 import ./sample_site
 
