@@ -1,7 +1,7 @@
 // The lab's list, as CSV. It's bytes and not text, since a sheet's path needn't be UTF-8.
 import system
-import ./angles { Decimals }
 import ./lab { Row }
+import ./rounding { Decimals }
 
 // The rows of one sheet, and its path as it was typed.
 pub data Section { path: Text, rows: List<Row> }
@@ -26,13 +26,13 @@ pub fn render(sections: [Section], decimals: Decimals) -> List<u8> {
 fn line(path: Str, row: Row, decimals: Decimals) -> List<u8> {
   // Each value is under its own heading, and what's unknown is left empty.
   spec azimuth_cell = if row.bearing is some(known) {
-    angles.azimuth_text(known.azimuth, decimals)
+    rounding.azimuth_text(known.azimuth, decimals)
   } else {
     ""
   }
 
   spec plunge_cell = if row.plunge is some(known) {
-    angles.plunge_text(known, decimals)
+    rounding.plunge_text(known, decimals)
   } else {
     ""
   }
@@ -44,8 +44,8 @@ fn line(path: Str, row: Row, decimals: Decimals) -> List<u8> {
       + field(row.name)
       + ",{azimuth_cell},{plunge_cell},{method_cell},{row.note.text}\n".bytes
 
-  azimuth = row.bearing.map(known => angles.azimuth_text(known.azimuth, decimals)) else ""
-  plunge = row.plunge.map(known => angles.plunge_text(known, decimals)) else ""
+  azimuth = row.bearing.map(known => rounding.azimuth_text(known.azimuth, decimals)) else ""
+  plunge = row.plunge.map(known => rounding.plunge_text(known, decimals)) else ""
   method = row.bearing?.method.name else ""
   rest = ",{azimuth},{plunge},{method},{row.note.text}\n"
   concat([field(system.raw_name_bytes(path)), ",", field(row.name), rest])

@@ -2,7 +2,6 @@ must only panic explicitly
 
 import cli
 import io
-import ./angles { Decimals }
 import ./cores
 import ./editing
 import ./lab
@@ -11,6 +10,7 @@ import ./loading
 import ./messages { complain }
 import ./repeats { Source }
 import ./report
+import ./rounding { Decimals }
 import ./sheet
 
 // Opens a site's orientation sheet in your editor, and then checks each core's sun-compass azimuth
