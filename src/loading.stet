@@ -33,22 +33,37 @@ pub fn read_sheets(files: [cli.File]) -> List<Source>? {
     }
   }
 
-  // A repeat is pointed out.
-  claim after repeats.find(_) returned found {
-    every repeat in found { complain(mistake_text(repeat.path, repeat.mistake)) called }
-  }
-
-  // The sheets are only refused for a repeat or a bad sheet.
-  claim result is not none
-    or read_source returned none
-    or any repeats.find(_) returned found { not found.is_empty() }
+  // Repeats are always looked for, and only a repeat or a bad sheet is a reason to refuse.
+  claim complain_of_repeats called
+  claim result is not none or read_source returned none or complain_of_repeats returned true
 
   sources = files.filter_map(file => read_source(file))
+
+  // Either each file gave its own source, or some file gave none.
+  prove if sources.size == files.size {
+    every at, file in files {
+      any read_source(given) returned found {
+        identical(given, file) and identical(found, some(sources[at]))
+      }
+    }
+  } else {
+    read_source returned none
+  }
+
+  has_repeat = complain_of_repeats(sources)
+  if sources.size < files.size or has_repeat { none } else { sources }
+}
+
+// Points out each core whose name is in an earlier sheet, and returns whether there was one.
+fn complain_of_repeats(sources: [Source]) -> Bool {
+  claim if repeats.find(sources) returns found {
+    result == not found.is_empty()
+      and every repeat in found { complain(mistake_text(repeat.path, repeat.mistake)) called }
+  }
+
   repeated = repeats.find(sources)
   for repeat in repeated { complain(mistake_text(repeat.path, repeat.mistake)) }
-  if sources.size < files.size or not repeated.is_empty() { return none }
-
-  sources
+  not repeated.is_empty()
 }
 
 // Returns none after saying why the sheet can't be listed.
