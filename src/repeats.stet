@@ -18,7 +18,6 @@ pub fn find(sources: [Source]) -> List<Repeat> {
   var first_by_key = Map<Text, Place>(), repeats = List<Repeat>()
   for at, source in sources {
     invariant repeats.is_empty() == has_no_repeat(sources, at)
-    invariant every earlier in 0..at { are_known(sources[earlier].sheet.cores, first_by_key, at) }
 
     for index, core in source.sheet.cores {
       invariant repeats.is_empty()

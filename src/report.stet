@@ -50,10 +50,6 @@ pub proof fn extras_change_no_report(site: Site, findings: [Finding], others: [F
     before == after
   }
 
-  prove every at, other in others {
-    if row(findings[at]) returns before and row(other) returns after { before == after }
-  }
-
   prove if findings.map(row) returns before and others.map(row) returns after { before == after }
 }
 
