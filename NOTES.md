@@ -26,14 +26,11 @@
 These are the ones that neither SPEC.md nor README.md gives.
 
 ### The sheet
-- All five settings are required, once each. They may come anywhere, and cover every core.
 - Angles are worked in hundredths of a degree, so the verdict follows from the printed numbers. A
   finer reading, plunge or declination is rounded to the nearest hundredth, and halfway goes away
   from zero. A finer tolerance is rounded down.
 - A dial reading is from 0 to 360, where 360 is north. Anything else is a mistake, and isn't
   wrapped.
-- A Pomeroy orienter's dial is numbered counterclockwise, so its reading is the shadow angle. For a
-  dial that's numbered clockwise, enter 360 minus the reading.
 - A west longitude or declination can be written as -10 or as 350.
 - A date outside 1900 to 2099 is a mistake even if the core has a gap. The message for any bad date
   gives those years.
@@ -41,19 +38,16 @@ These are the ones that neither SPEC.md nor README.md gives.
 - A core's name is one word of any length, with no `=`.
 - `plunge:` and `use:` are in lower case, with no space after the colon. `use:?` is a mistake, and
   so is a second `plunge:`, even after `plunge:?`.
-- A comment starts at a word that begins with `#`. A name with only spaces or Unicode's default
-  ignorable characters before a `#` is a mistake. With any other control character or a blank
-  Braille cell before its `#`, the line is a core.
+- A name that has only white space or Unicode's default ignorable characters before a `#` is a
+  mistake, since it looks like a comment. But a line with a control character that isn't white
+  space, or a blank Braille cell, before its `#` is a core.
 - A line ends with LF or CR LF. Any other line break inside a comment, such as a lone CR, is a
   mistake, since an editor may show the rest of the comment as a line of its own.
 - With `--lab`, a mistake names its sheet exactly as I typed it. Otherwise `trip/./a.txt` is
   shortened to `trip/a.txt`.
 
 ### The report
-- A core with a gap isn't a mistake: it's neither accepted nor rejected, and its row shows whatever
-  could be worked out. Every row is padded to the longest name.
-- A row has a warning if the sun was more than 1 degree below the horizon, or more than 85 above it.
-  That doesn't change the verdict, so such a core can enter the mean.
+- An incomplete core's row shows whatever could be worked out. Rows are padded to the longest name.
 - The mean is a circular mean, so 359 and 1 average to 0. There's none if the accepted cores cancel
   out, which takes a tolerance of 90 or more.
 - A declination is printed from 0 up to 360, with degrees east or west beside it, as in
